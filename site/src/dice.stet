@@ -33,6 +33,13 @@ pub fn all_numbers() -> List<Number> {
   List.filled_by(36, place => spell(place / 6 + 1, place % 6 + 1))
 }
 
+// Every Number really can be rolled.
+pub spec fn roll_offering(number: Number) -> Roll {
+  claim offers(result, number)
+
+  Roll { first: number / 10, second: number % 10, third: 1 }
+}
+
 // The 216 ways that the dice can fall, which are equally likely.
 pub fn all_rolls() -> List<Roll> {
   List.filled_by(216, i => Roll { first: i / 36 + 1, second: i / 6 % 6 + 1, third: i % 6 + 1 })
