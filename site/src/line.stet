@@ -72,4 +72,8 @@ fn Line.bend_count(self) -> Int {
   bends
 }
 
-pub fn all_steps() -> List<Step> { List.filled_by(square_count, step => step) }
+pub fn all_steps() -> List<Step> {
+  claim every step: Step { result.has(step) }
+
+  List.filled_by(square_count, step => step)
+}
