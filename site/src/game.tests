@@ -1,0 +1,28 @@
+import ./samples { fern_after, short_game }
+
+test "only a number that the dice offer can be written" {
+  var game = fern_after([])
+  expect not game.play(:write(44, 10))
+  expect game.play(:write(43, 10))
+  expect game.roll() == Roll { first: 6, second: 4, third: 6 }
+}
+
+test "a roll can't be passed up while one of its numbers fits" {
+  var game = fern_after(short_game[..7])
+  expect not game.play(:miss)
+}
+
+test "the third miss ends the game, even with numbers written since the second" {
+  var game = fern_after(short_game[..9])
+  expect game.misses() == 2 and not game.is_over()
+  expect game.play(:miss)
+  expect game.is_over() and game.score() == Score { numbers: 7, bridges: 3 }
+
+  // The next roll would have offered 56.
+  expect not game.play(:write(56, 2))
+}
+
+test "the game also ends when no square is left to fill" {
+  game = fern_after([:write(54, 0), :write(66, 1)])
+  expect game.is_over() and game.misses() == 0
+}
