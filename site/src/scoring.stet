@@ -57,6 +57,20 @@ pub fn Bridge.is_matched(self, sheet: Sheet) -> Bool {
   last_digit(low) == last_digit(high)
 }
 
+pub type BridgeState = open | matched | lost
+
+// A bridge is open for as long as some pair of numbers could still match across it.
+pub fn Bridge.state(self, sheet: Sheet) -> BridgeState {
+  if @is_matched(sheet) { return :matched }
+  (lows, highs) = (possible_at(sheet, @earlier), possible_at(sheet, @later))
+  can_match = lows.any(low => highs.any(high => low < high and last_digit(low) == last_digit(high)))
+  if can_match { :open } else { :lost }
+}
+
+fn possible_at(sheet: Sheet, step: Step) -> List<Number> {
+  if sheet.numbers[step] is some(number) { [number] } else { sheet.candidates(step) }
+}
+
 pub fn score_of(sheet: Sheet, bridges: [Bridge]) -> Score {
   matched = bridges.filter(bridge => bridge.is_matched(sheet))
   Score { numbers: sheet.written_count(), bridges: matched.sum(bridge => bridge.points()) }

@@ -29,3 +29,12 @@ test "only last digits that match across a bridge earn a bonus" {
 test "matching first digits earn nothing" {
   expect score_of(sheet_with([(3, 31), (6, 35)]), bridges_of(Line.zigzag())).total() == 2
 }
+
+test "a bridge is lost once no two numbers could match across it" {
+  bridge = Bridge { earlier: 3, later: 6 }
+  expect bridge.state(sheet_with([(3, 31), (6, 41)])) == :matched
+  expect bridge.state(sheet_with([(3, 31), (7, 42)])) == :open
+  expect bridge.state(sheet_with([(3, 31), (7, 41)])) == :lost
+  expect bridge.state(sheet_with([(2, 31), (7, 43)])) == :open
+  expect bridge.state(sheet_with([(2, 31), (7, 42)])) == :lost
+}

@@ -1,0 +1,35 @@
+// The grid: a drawing of the worm and its bridges, with the squares laid over it.
+import ./game { Game }
+import ./geometry { halfway, heading }
+import ./line { Line }
+import ./scoring { Bridge }
+import ./sheet { Sheet }
+import ./worm { Mood, Worm }
+
+// `sheet` is the game's own, or what that would be after the move that's pencilled in.
+pub view Board(game: Game, sheet: Sheet, children: view()) {
+  <div class="board">
+    <svg viewBox="0 0 500 500" aria-hidden="true">
+      <Worm line={game.line} mood={mood_of(game)}/>
+      for i, bridge in game.bridges key i {
+        <BridgeMark line={game.line} bridge={bridge} sheet={sheet}/>
+      }
+    </svg>
+    <div class="squares" role="group" aria-label="Squares, from tail to head">children()</div>
+  </div>
+}
+
+fn mood_of(game: Game) -> Mood {
+  if game.allows(:miss) { return :glum }
+  if game.misses() == 2 and not game.is_over() { :uneasy } else { :happy }
+}
+
+view BridgeMark(line: Line, bridge: Bridge, sheet: Sheet) {
+  live at = halfway(line, bridge.earlier, bridge.later)
+
+  <g class="bridge {bridge.state(sheet).name}" transform="translate({@at.x} {@at.y})">
+    <path d="M-26 0 H26" transform="rotate({heading(line, bridge.earlier, bridge.later)})"/>
+    <circle r="10.5"/>
+    <text y="4.5">{bridge.points()}</text>
+  </g>
+}
