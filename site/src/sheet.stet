@@ -51,6 +51,14 @@ pub fn Sheet.write(edit self, number: Number, step: Step) {
   @numbers[step] = number
 }
 
+pub fn Sheet.after(self, number: Number, step: Step) -> Sheet {
+  require @fits(number, step)
+
+  var sheet = self
+  sheet.write(number, step)
+  sheet
+}
+
 pub fn Sheet.has_place_for(self, number: Number) -> Bool {
   claim result == any step: Step { @fits(number, step) }
 
