@@ -25,3 +25,13 @@ body { background: var(--soil); }
 .digit-4 { --digit: #d8bfff; }
 .digit-5 { --digit: #ffb566; }
 .digit-6 { --digit: #86e6d4; }
+
+.panel {
+  display: grid;
+  gap: 0.75rem;
+  padding: 1rem 1.1rem;
+  border-radius: 1.3rem;
+  background: var(--paper);
+  box-shadow: 0 5px 0 var(--deep-soil);
+}
+.panel h2 { font-size: 1.15rem; text-align: center; }

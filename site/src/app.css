@@ -23,3 +23,5 @@ main {
   gap: 1rem 2.25rem;
   padding: 1rem;
 }
+
+.side { display: grid; grid-template-columns: minmax(0, 1fr); gap: 1rem; }

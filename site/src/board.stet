@@ -28,7 +28,7 @@ view BridgeMark(line: Line, bridge: Bridge, sheet: Sheet) {
   live at = halfway(line, bridge.earlier, bridge.later)
 
   <g class="bridge {bridge.state(sheet).name}" transform="translate({@at.x} {@at.y})">
-    <path d="M-26 0 H26" transform="rotate({heading(line, bridge.earlier, bridge.later)})"/>
+    <path d="M-23 0 H23" transform="rotate({heading(line, bridge.earlier, bridge.later)})"/>
     <circle r="10.5"/>
     <text y="4.5">{bridge.points()}</text>
   </g>

@@ -50,7 +50,7 @@ pub fn Pencil.advice(self, game: Game) -> Text {
 
   match (@number, @step) {
     (none, none) => "Pick a number, then a square. Numbers rise from tail to head."
-    (some(number), none) => "Pick a lit square for {number}. A dashed one is a tight squeeze."
+    (some(number), none) => "Pick a square for {number}. A dashed one would waste others."
     (none, some(step)) => "That square takes {range_text(sheet, step)}."
     (some(number), some(step)) if sheet.fits(number, step) => forecast(game, number, step)
     (some(number), some(step)) =>

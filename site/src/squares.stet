@@ -1,0 +1,50 @@
+// The 25 squares, as buttons that lie over the drawing of the worm.
+import ./game { Game }
+import ./line { Step, all_steps, square_count }
+import ./pencil { Fit, Pencil, fit_of, range_text }
+import ./scoring { last_digit }
+import ./sheet { Sheet }
+
+pub view Squares(game: Game, pencil: Pencil, on.pick: Step) {
+  live preview = pencil.preview(game)
+
+  for step in all_steps() {
+    square = game.line.squares[step]
+    fit = if pencil.number is some(number) { fit_of(game.sheet, number, step) } else { Fit.unfit }
+    is_dead = game.sheet.is_dead(step)
+    <button
+      id="square-{step}"
+      class="plain square {fit.name}"
+      class.picked={pencil.step == step}
+      class.dead={is_dead}
+      class.doomed={@preview.is_dead(step) and not is_dead}
+      style.grid-row={square.row + 1}
+      style.grid-column={square.column + 1}
+      aria-label="Square {step + 1}, {description(game.sheet, step)}"
+      disabled={game.is_over()}
+      on.click={on.pick(step)}
+    >
+      if @preview.numbers[step] is some(number) {
+        <span
+          class="spot filled digit-{last_digit(number)}"
+          class.inked={game.sheet.numbers[step] is not none}
+        >
+          {number}
+        </span>
+      } else {
+        <span class="spot">{hint(game.sheet, step)}</span>
+      }
+    </button>
+  }
+}
+
+fn description(sheet: Sheet, step: Step) -> Text {
+  if sheet.numbers[step] is some(number) { return "has {number}" }
+  if sheet.is_dead(step) { "dead" } else { "takes {range_text(sheet, step)}" }
+}
+
+// On a blank sheet every square takes 11–66, so it's more useful to say which end is which.
+fn hint(sheet: Sheet, step: Step) -> Text {
+  if sheet.written_count() > 0 { return range_text(sheet, step) }
+  if step == 0 { "low" } else if step == square_count - 1 { "high" } else { "" }
+}

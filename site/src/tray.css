@@ -1,0 +1,28 @@
+.tray { --die-size: 4.4rem; }
+.dice { display: flex; justify-content: center; gap: 1rem; padding-bottom: 0.3rem; }
+.offers { display: flex; justify-content: center; gap: 0.4rem; }
+
+.offer {
+  flex: 0 1 3.1rem;
+  min-width: 0;
+  height: 3.1rem;
+  padding: 0;
+  border: 2px solid var(--ink);
+  border-radius: 36%;
+  background: var(--digit);
+  color: var(--ink);
+  font-size: 1.3rem;
+  font-weight: 800;
+  transition: translate 0.12s, opacity 0.12s;
+}
+.offer:enabled:hover { translate: 0 -2px; }
+.offer.unsuited { opacity: 0.55; }
+.offer[aria-pressed="true"] { background: var(--ink); color: var(--digit); box-shadow: 0 0 0 3px var(--digit); }
+.offer:disabled { border-style: dotted; background: none; opacity: 0.45; text-decoration: line-through; }
+
+/* There's always room for two lines, so that the button stays under the pointer. */
+.advice { display: grid; place-items: center; min-height: 2lh; text-align: center; text-wrap: balance; }
+.missed .advice { color: var(--berry); font-weight: 700; }
+
+.go { height: 2.9rem; font-size: 1.05rem; font-weight: 700; }
+.missed .go { background: var(--ink); }
