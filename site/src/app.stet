@@ -1,17 +1,22 @@
+import widgets/tabs
 import ./board { Board }
+import ./ending { Ending }
+import ./scoreboard { Scoreboard }
 import ./session
-import ./squares { Squares }
 import ./tray { Tray }
 
 view Page() {
   <div class="garden light">
     <header><h1>"Numbers Along the " <em>"Wriggle"</em></h1></header>
     <main>
-      <Board game={session.game} sheet={session.preview}>
-        <Squares game={session.game} pencil={session.pencil} on.pick={session.pick_square(value)}/>
-      </Board>
+      if session.game.is_over() {
+        <tabs.Panel id="sheets"><Board game={session.shown.game}/></tabs.Panel>
+      } else {
+        <Board game={session.game} pencil={session.pencil} on.pick={session.pick_square(value)}/>
+      }
       <div class="side">
-        if not session.game.is_over() { <Tray/> }
+        if session.game.is_over() { <Ending/> } else { <Tray/> }
+        <Scoreboard/>
       </div>
     </main>
   </div>

@@ -1,21 +1,26 @@
 // The grid: a drawing of the worm and its bridges, with the squares laid over it.
 import ./game { Game }
 import ./geometry { halfway, heading }
-import ./line { Line }
+import ./line { Line, Step }
+import ./pencil { Pencil }
+import ./squares { Squares }
 import ./scoring { Bridge }
 import ./sheet { Sheet }
 import ./worm { Mood, Worm }
 
-// `sheet` is the game's own, or what that would be after the move that's pencilled in.
-pub view Board(game: Game, sheet: Sheet, children: view()) {
+pub view Board(game: Game, pencil: Pencil = Pencil {}, on.pick: Step) {
+  live preview = pencil.preview(game)
+
   <div class="board">
     <svg viewBox="0 0 500 500" aria-hidden="true">
       <Worm line={game.line} mood={mood_of(game)}/>
       for i, bridge in game.bridges key i {
-        <BridgeMark line={game.line} bridge={bridge} sheet={sheet}/>
+        <BridgeMark line={game.line} bridge={bridge} sheet={@preview}/>
       }
     </svg>
-    <div class="squares" role="group" aria-label="Squares, from tail to head">children()</div>
+    <div class="squares" role="group" aria-label="Squares, from tail to head">
+      <Squares game={game} pencil={pencil} on.pick={on.pick(value)}/>
+    </div>
   </div>
 }
 

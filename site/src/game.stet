@@ -29,6 +29,16 @@ pub fn Game.misses(self) -> Int { @moves.count(move => move is :miss) }
 
 pub fn Game.score(self) -> Score { score_of(@sheet, @bridges) }
 
+// The score as it stood after this many rolls.
+pub fn Game.score_after(self, turns: Size) -> Score {
+  var sheet = Sheet()
+  for move in @moves[..min(turns, @moves.size)] {
+    if move is :write(number, step) { sheet.write(number, step) }
+  }
+
+  score_of(sheet, @bridges)
+}
+
 // On a finished sheet every roll would miss, so nobody is made to sit through them.
 pub fn Game.is_over(self) -> Bool {
   claim result == (@misses() == 3 or @sheet.is_finished())

@@ -1,0 +1,16 @@
+// The people, and the bird, who have played one seed.
+import ./game { Game }
+
+pub table Player | label: Str   | in_sentence: Str {
+  you            | "You"        | "you"
+  bird           | "Early bird" | "the early bird"
+}
+
+pub data Entrant { key player: Player, game: Game }
+
+pub fn verdict(own_score: Int, rival: Entrant) -> Text {
+  lead = own_score - rival.game.score().total()
+  (name, margin) = (rival.player.in_sentence, lead.abs().with_noun("point", "points"))
+  if lead == 0 { return "You tied with {name}." }
+  if lead > 0 { "You beat {name} by {margin}!" } else { "You were {margin} behind {name}." }
+}

@@ -1,0 +1,38 @@
+// What takes the place of the dice when the game is over.
+import widgets/tabs
+import ./contest { verdict }
+import ./game { miss_limit }
+import ./session
+
+pub view Ending() {
+  live score = session.game.score()
+
+  <section class="panel ending" aria-label="Result" tabindex="-1" autofocus>
+    <h2>
+      if session.game.misses() == miss_limit {
+        "That's three misses"
+      } else {
+        "No squares left to fill"
+      }
+    </h2>
+    <p class="total"><b>{@score.total()}</b> " points"</p>
+    <p class="sum">"{@score.numbers} for numbers + {@score.bridges} for bridges"</p>
+    <div>
+      for rival in session.rivals {
+        <p class="verdict" class.won={@score.total() > rival.game.score().total()}>
+          {verdict(@score.total(), rival)}
+        </p>
+      }
+    </div>
+    <tabs.Tabs
+      id="sheets"
+      class="sheets"
+      aria-label="Whose worm to show"
+      items={session.entrants.map(entrant => entrant.player)}
+      selected={session.shown.player}
+      on.select={session.show(value)}
+    >
+      view label(player) { {player.label} }
+    </tabs.Tabs>
+  </section>
+}

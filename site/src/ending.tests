@@ -1,0 +1,34 @@
+import test_tabs { css, open_tab, role }
+import ./playing { inked, play_moves }
+import ./samples { short_game }
+
+with test_tabs
+
+test "the third miss brings the result, and puts the dice away" {
+  tab = open_tab("/?seed=fern")
+  play_moves(tab, short_game)
+  expect tab.texts(css(".ending h2, .ending p")) == [
+    "That's three misses",
+    "10 points",
+    "7 for numbers + 3 for bridges",
+    "You were 27 points behind the early bird.",
+  ]
+  expect tab.texts(css(".lane .points")) == ["10", "37"]
+  expect tab.count(css(".die, .square:enabled")) == 0
+}
+
+test "a sheet with only dead squares left ends the game at once" {
+  tab = open_tab("/?seed=fern")
+  play_moves(tab, [:write(54, 0), :write(66, 1)])
+  expect tab.is_visible("No squares left to fill")
+}
+
+test "afterward, the board can show the bird's worm" {
+  tab = open_tab("/?seed=fern")
+  play_moves(tab, short_game)
+  tab.click(role(:tab, "Early bird"))
+  expect inked(tab) == "13 14 15 21 31 32 34 35 42 45 46 51 53 61 63 64 66"
+  expect tab.texts(css(".bridge.matched")).join(" ") == "2 2 2 2 5 2 5"
+  tab.click(role(:tab, "You"))
+  expect inked(tab) == "54 55 61 62 63 64 66"
+}

@@ -1,0 +1,28 @@
+dl { display: grid; grid-template-columns: repeat(3, 1fr); margin: 0; text-align: center; }
+dt { color: var(--faded-ink); font-size: 0.8rem; }
+dd { display: grid; place-items: center; height: 2.3rem; margin: 0; font-size: 1.7rem; font-weight: 800; line-height: 1; }
+
+.misses { display: flex; gap: 0.25rem; }
+.miss {
+  display: grid;
+  place-items: center;
+  width: 1.6rem;
+  height: 1.6rem;
+  border: 2px solid #bfa88f;
+  border-radius: 50%;
+  color: transparent;
+  font-size: 1.1rem;
+  transition: background-color 0.3s;
+}
+.miss.taken { border-color: var(--berry); background: var(--berry); color: white; }
+
+ul { display: grid; gap: 0.35rem; margin: 0; padding: 0; }
+.lane { display: grid; grid-template-columns: 5rem 1fr 3.7rem; align-items: center; gap: 0.5rem; margin: 0; }
+.lane.you { --lane: var(--berry); }
+.lane.bird { --lane: #3d7fc1; }
+
+.track { position: relative; height: 0.7rem; border-radius: 1rem; background: #efe2cb; }
+.bar { position: absolute; height: 100%; border-radius: 1rem; background: var(--lane); transition: width 0.5s; }
+.bar.final { opacity: 0.2; }
+.points { white-space: nowrap; }
+.points small { color: var(--faded-ink); }
