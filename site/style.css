@@ -35,3 +35,5 @@ body { background: var(--soil); }
   box-shadow: 0 5px 0 var(--deep-soil);
 }
 .panel h2 { font-size: 1.15rem; text-align: center; }
+
+.pair { display: grid; grid-template-columns: 1fr 1fr; gap: 0.5rem; }

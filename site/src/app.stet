@@ -17,6 +17,7 @@ view Page() {
       <div class="side">
         if session.game.is_over() { <Ending/> } else { <Tray/> }
         <Scoreboard/>
+        <p class="seed">"Seed " <b>{session.game.seed.name}</b></p>
       </div>
     </main>
   </div>

@@ -34,5 +34,8 @@ pub view Ending() {
     >
       view label(player) { {player.label} }
     </tabs.Tabs>
+    <div class="pair">
+      <button on.click={session.restart()}>"Same dice again"</button>
+    </div>
   </section>
 }

@@ -1,6 +1,7 @@
 // A seed is a few words that decide a game's line and all of its dice.
 import fnv
 import random { Rng }
+import time
 import unicode
 import ./dice { Roll }
 import ./line { Line }
@@ -23,6 +24,8 @@ pub fn Seed.read(typed: Str) -> Seed? {
   if name.is_empty() { return none }
   Seed { name }
 }
+
+pub fn Seed.of_day(day: time.Date) -> Seed { Seed { name: "{day}" } }
 
 pub fn Seed.made_up(edit rng: Rng) -> Seed {
   adjective = adjectives[rng.below(adjectives.size)]

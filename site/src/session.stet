@@ -1,16 +1,24 @@
-// The game that's on the table, and the move that's pencilled into it.
-import random
+// The page's state. The address chooses the seed, and the journal has the moves made with it.
+import locale
 import router
+import storage
+import time
 import ./bird { birds_game }
 import ./contest { Entrant, Player }
 import ./dice { Number }
-import ./game { Game, Move }
+import ./game { Move }
+import ./journal { Journal }
 import ./line { Step }
 import ./pencil { Pencil }
 import ./seed { Seed }
 
-var seed = Seed.read(router.query("seed") else "") else any_seed()
-pub var game = Game(@seed)
+// This is read once, so that midnight doesn't take a game away from someone who's playing it.
+var opening_seed = todays_seed()
+
+live journal = storage.slot("wriggle-journal", Journal {})
+live seed = Seed.read(router.query("seed") else "") else @opening_seed
+pub live game = @journal.value.game_for(@seed)
+
 pub var pencil = Pencil {}
 pub live preview = @pencil.preview(@game)
 
@@ -25,12 +33,20 @@ pub live entrants = [@you] + @rivals
 var shown_player = Player.you
 pub live shown = @rivals.first_where(rival => rival.player == @shown_player) else @you
 
-pub fn show(player: Player) { @shown_player = player }
+// A turn can also be ended by another tab, or left by the browser's Back button.
+task begin_turn {
+  restart on @seed, @game.moves
 
-fn any_seed() -> Seed {
-  var rng = random.new(Random.bytes(8).load_le64(0))
-  Seed.made_up(edit rng)
+  @pencil = Pencil {}
+  @shown_player = :you
 }
+
+pub fn todays_seed() -> Seed {
+  now = Clock.now()
+  Seed.of_day(locale.local_date(now) else time.date(now))
+}
+
+pub fn show(player: Player) { @shown_player = player }
 
 pub fn pick_number(number: Number) { @pencil.number = number }
 
@@ -44,6 +60,11 @@ pub fn pick_square(step: Step) {
 }
 
 pub fn play(move: Move) {
-  _ = @game.play(move)
-  @pencil = Pencil {}
+  seen = @game
+  @journal.change(it => it.play(seen, move))
+}
+
+pub fn restart() {
+  current = @seed
+  @journal.change(it => it.restart(current))
 }

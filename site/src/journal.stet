@@ -1,0 +1,37 @@
+// The games that someone has played, as the browser keeps them.
+import json { Json }
+import ./game { Game, Move }
+import ./seed { Seed }
+import ./transcript
+
+// `moves` is the transcript of the latest try, and `best` is the top score of any that finished.
+pub data Entry { seed: Text, moves: Text, best: Int? = none }
+Entry is Json
+
+// There's one entry for each seed, and the one that was played last comes first.
+pub data Journal { entries: List<Entry> = [] }
+pub Journal is Json
+
+fn Journal.entry_for(self, seed: Seed) -> Entry? {
+  @entries.first_where(entry => entry.seed == seed.name)
+}
+
+// A game whose transcript has been damaged starts again.
+pub fn Journal.game_for(self, seed: Seed) -> Game {
+  transcript.read(seed, @entry_for(seed)?.moves else "") else Game(seed)
+}
+
+// Does nothing unless the game is still as the player saw it, since another tab may have moved.
+pub fn Journal.play(edit self, seen: Game, move: Move) {
+  var game = @game_for(seen.seed)
+  if game == seen and game.play(move) { @record(game) }
+}
+
+pub fn Journal.restart(edit self, seed: Seed) { @record(Game(seed)) }
+
+fn Journal.record(edit self, game: Game) {
+  var best = @entry_for(game.seed)?.best
+  if game.is_over() { best = max(best else 0, game.score().total()) }
+  @entries.retain(entry => entry.seed != game.seed.name)
+  @entries.insert(0, Entry { seed: game.seed.name, moves: transcript.write(game), best })
+}

@@ -1,0 +1,60 @@
+import test_tabs { css, open_blank_tab, open_tab, role, wait }
+import ./playing { click_square, inked, play_moves }
+import ./samples { short_game }
+
+with test_tabs
+
+test "a reload goes on from the same roll" {
+  tab = open_tab("/?seed=fern")
+  play_moves(tab, short_game[..6])
+  tab.reload()
+  expect inked(tab) == "54 61 63 64 66" and tab.count(css(".miss.taken")) == 1
+  expect tab.is_visible("Roll 7")
+}
+
+test "two tabs share a game, and one's move rubs out the other's pencil" {
+  first = open_tab("/?seed=fern")
+  second = open_tab("/?seed=fern")
+  second.click("43")
+  click_square(second, 12)
+  play_moves(first, short_game[..1])
+  expect inked(second) == "54" and second.count(css(".picked")) == 0
+  play_moves(second, short_game[1..2])
+  expect inked(first) == "54 64"
+}
+
+test "a move with another seed leaves this tab's pencil alone" {
+  first = open_tab("/?seed=fern")
+  second = open_tab("/?seed=newt")
+  click_square(second, 12)
+  play_moves(first, short_game[..1])
+  expect inked(second) == "" and second.count(css(".picked")) == 1
+}
+
+test "the game can be played when nothing can be saved" {
+  tab = open_tab("/?seed=fern")
+  tab.set_storage_full(true)
+  play_moves(tab, short_game[..3])
+  expect inked(tab) == "54 61 64"
+}
+
+test "trying again starts the same dice on a clean worm, and ends on the player's own" {
+  tab = open_tab("/?seed=fern")
+  play_moves(tab, short_game)
+  tab.click(role(:tab, "Early bird"))
+  tab.click("Same dice again")
+  expect inked(tab) == "" and tab.is_visible("Roll 1")
+  play_moves(tab, [:write(54, 0), :write(66, 1)])
+  expect inked(tab) == "54 66"
+}
+
+test "with no seed, it's the player's own date that's played, and midnight doesn't interrupt" {
+  (zone, offset) = each(("Pacific/Kiritimati", 14h), ("Pacific/Pago_Pago", -11h))
+  tab = open_blank_tab()
+  tab.set_time_zone(zone)
+  tab.visit("/")
+  today = "{time.date(Clock.now() + offset)}"
+  expect tab.texts(css(".seed b")) == [today]
+  wait(24h)
+  expect tab.texts(css(".seed b")) == [today]
+}
