@@ -1,13 +1,17 @@
+import site
 import widgets/tabs
 import ./board { Board }
 import ./ending { Ending }
+import ./masthead { Masthead }
 import ./scoreboard { Scoreboard }
 import ./session
 import ./tray { Tray }
 
+const config = site.Config { base: "./" }
+
 view Page() {
   <div class="garden light">
-    <header><h1>"Numbers Along the " <em>"Wriggle"</em></h1></header>
+    <Masthead/>
     <main>
       if session.game.is_over() {
         <tabs.Panel id="sheets"><Board game={session.shown.game}/></tabs.Panel>

@@ -34,8 +34,14 @@ pub view Ending() {
     >
       view label(player) { {player.label} }
     </tabs.Tabs>
+    // These appear where "Take the miss" was, so they ignore the end of a double click on that.
     <div class="pair">
-      <button on.click={session.restart()}>"Same dice again"</button>
+      <button on.click={if event.click_count <= 1 { session.restart() }}>
+        "Same dice again"
+      </button>
+      <button on.click={if event.click_count <= 1 { session.open(session.any_seed()) }}>
+        "Another worm"
+      </button>
     </div>
   </section>
 }

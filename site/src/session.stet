@@ -1,5 +1,6 @@
 // The page's state. The address chooses the seed, and the journal has the moves made with it.
 import locale
+import random
 import router
 import storage
 import time
@@ -45,6 +46,13 @@ pub fn todays_seed() -> Seed {
   now = Clock.now()
   Seed.of_day(locale.local_date(now) else time.date(now))
 }
+
+pub fn any_seed() -> Seed {
+  var rng = random.new(Random.bytes(8).load_le64(0))
+  Seed.made_up(edit rng)
+}
+
+pub fn open(chosen: Seed) { router.push("?seed={chosen.name}") }
 
 pub fn show(player: Player) { @shown_player = player }
 

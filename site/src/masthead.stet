@@ -1,0 +1,30 @@
+// The title, and the buttons that open the page's dialogs.
+import icons { Icon }
+import ./new_game { NewGame }
+
+table Errand | label: Str {
+  new_game   | "New game"
+}
+
+pub view Masthead() {
+  var open: Errand? = none
+
+  <header>
+    <h1>"Numbers Along the " <em>"Wriggle"</em></h1>
+    <nav>
+      for errand in Errand.all {
+        <button class="ghost" aria-label={errand.label} on.click={@open = errand}>
+          match errand {
+            :new_game => <Icon name={icons.dices}/>
+          }
+          <span>{errand.label}</span>
+        </button>
+      }
+    </nav>
+  </header>
+  if @open is some(errand) {
+    match errand {
+      :new_game => <NewGame on.close={@open = none}/>
+    }
+  }
+}

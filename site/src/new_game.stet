@@ -1,0 +1,27 @@
+import ./popup { Popup }
+import ./seed { Seed }
+import ./session
+
+pub view NewGame(on.close) {
+  var typed = ""
+
+  fn start(seed: Seed) {
+    session.open(seed)
+    on.close()
+  }
+
+  <Popup title="New game" on.close={on.close()}>
+    <p>"A seed decides the worm's shape and every roll. The game that you're in will be kept."</p>
+    <div class="pair">
+      <button class="primary" autofocus on.click={start(session.any_seed())}>"Random worm"</button>
+      <button on.click={start(session.todays_seed())}>"Today's worm"</button>
+    </div>
+    <form on.submit={if Seed.read(@typed) is some(seed) { start(seed) }}>
+      <label>
+        "Or a seed of your own, or a friend's"
+        <input placeholder="mossy-turnip-421" autocapitalize="none" value={edit @typed}/>
+      </label>
+      <button disabled={Seed.read(@typed) is none}>"Play this seed"</button>
+    </form>
+  </Popup>
+}

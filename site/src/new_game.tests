@@ -1,0 +1,44 @@
+import test_tabs { css, open_tab, wait }
+import ./playing { click_square, inked, play_moves }
+import ./samples { short_game }
+
+with test_tabs
+
+const field = "Or a seed of your own, or a friend's"
+
+test "a seed that's typed in is played, however it's capitalized" {
+  tab = open_tab("/")
+  tab.click("New game")
+  tab.type(field, " - ")
+  expect tab.is_disabled("Play this seed")
+  tab.type(field, " FERN ")
+  tab.click("Play this seed")
+  expect tab.address() == "/?seed=fern" and tab.count(css("dialog")) == 0
+  expect tab.texts(css(".offer")) == ["34", "35", "43", "45", "53", "54"]
+}
+
+test "a random worm starts clean, and Back returns to the game that was left" {
+  tab = open_tab("/?seed=fern")
+  play_moves(tab, short_game[..2])
+  click_square(tab, 3)
+  tab.click("New game")
+  tab.click("Random worm")
+  expect inked(tab) == "" and tab.count(css(".picked")) == 0
+  tab.back()
+  expect inked(tab) == "54 64"
+}
+
+test "today's worm is the new day's in a tab that was left open overnight" {
+  tab = open_tab("/")
+  wait(24h)
+  tab.click("New game")
+  tab.click("Today's worm")
+  expect tab.texts(css(".seed b")) == open_tab("/").texts(css(".seed b"))
+}
+
+test "the result has a button for another worm" {
+  tab = open_tab("/?seed=fern")
+  play_moves(tab, short_game)
+  tab.click("Another worm")
+  expect tab.is_visible("Roll 1") and tab.texts(css(".seed b")) != ["fern"]
+}

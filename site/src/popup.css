@@ -1,0 +1,3 @@
+.popup { width: min(34rem, 100vw - 1.5rem); background: var(--paper); color: var(--ink); }
+.title { display: flex; align-items: center; justify-content: space-between; }
+h2 { font-size: 1.4rem; }
