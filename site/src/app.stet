@@ -1,5 +1,6 @@
 import site
 import widgets/tabs
+import widgets/toasts
 import ./board { Board }
 import ./ending { Ending }
 import ./masthead { Masthead }
@@ -24,5 +25,6 @@ view Page() {
         <p class="seed">"Seed " <b>{session.game.seed.name}</b></p>
       </div>
     </main>
+    <toasts.ToastList/>
   </div>
 }

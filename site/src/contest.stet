@@ -1,12 +1,21 @@
 // The people, and the bird, who have played one seed.
 import ./game { Game }
+import ./seed { Seed }
+import ./transcript
 
 pub table Player | label: Str   | in_sentence: Str {
   you            | "You"        | "you"
   bird           | "Early bird" | "the early bird"
+  friend         | "Friend"     | "your friend"
 }
 
 pub data Entrant { key player: Player, game: Game }
+
+// Only finished games are shared, so one that stops early is from a link that was cut short.
+pub fn friend_from(seed: Seed, moves: Str) -> Entrant? {
+  game = try transcript.read(seed, moves)
+  if game.is_over() { Entrant { player: :friend, game } } else { none }
+}
 
 pub fn verdict(own_score: Int, rival: Entrant) -> Text {
   lead = own_score - rival.game.score().total()

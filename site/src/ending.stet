@@ -3,8 +3,11 @@ import widgets/tabs
 import ./contest { verdict }
 import ./game { miss_limit }
 import ./session
+import ./share { Share }
 
 pub view Ending() {
+  var is_sharing = false
+
   live score = session.game.score()
 
   <section class="panel ending" aria-label="Result" tabindex="-1" autofocus>
@@ -34,6 +37,7 @@ pub view Ending() {
     >
       view label(player) { {player.label} }
     </tabs.Tabs>
+    <button class="primary" on.click={@is_sharing = true}>"Challenge a friend"</button>
     // These appear where "Take the miss" was, so they ignore the end of a double click on that.
     <div class="pair">
       <button on.click={if event.click_count <= 1 { session.restart() }}>
@@ -44,4 +48,5 @@ pub view Ending() {
       </button>
     </div>
   </section>
+  if @is_sharing { <Share on.close={@is_sharing = false}/> }
 }

@@ -1,9 +1,11 @@
 // The title, and the buttons that open the page's dialogs.
 import icons { Icon }
 import ./new_game { NewGame }
+import ./share { Share }
 
 table Errand | label: Str {
   new_game   | "New game"
+  share      | "Share"
 }
 
 pub view Masthead() {
@@ -16,6 +18,7 @@ pub view Masthead() {
         <button class="ghost" aria-label={errand.label} on.click={@open = errand}>
           match errand {
             :new_game => <Icon name={icons.dices}/>
+            :share => <Icon name={icons.share_2}/>
           }
           <span>{errand.label}</span>
         </button>
@@ -25,6 +28,7 @@ pub view Masthead() {
   if @open is some(errand) {
     match errand {
       :new_game => <NewGame on.close={@open = none}/>
+      :share => <Share on.close={@open = none}/>
     }
   }
 }

@@ -18,6 +18,11 @@ pub view Scoreboard() {
     <ul>
       for entrant in session.entrants { <Lane entrant={entrant}/> }
     </ul>
+    if session.is_link_damaged {
+      <p class="alert warning">
+        "Your friend's game couldn't be read from this link, but you can still play."
+      </p>
+    }
   </section>
 }
 

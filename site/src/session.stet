@@ -5,7 +5,7 @@ import router
 import storage
 import time
 import ./bird { birds_game }
-import ./contest { Entrant, Player }
+import ./contest { Entrant, Player, friend_from }
 import ./dice { Number }
 import ./game { Move }
 import ./journal { Journal }
@@ -27,7 +27,10 @@ pub live preview = @pencil.preview(@game)
 pub live ready_move: Move? = if @game.allows(:miss) { Move.miss } else { @pencil.move(@game) }
 
 live you = Entrant { player: :you, game: @game }
-pub live rivals: List<Entrant> = [Entrant { player: :bird, game: birds_game(@seed) }]
+live bird = Entrant { player: :bird, game: birds_game(@seed) }
+live friend = friend_from(@seed, router.query("friend") else "")
+pub live is_link_damaged = router.query("friend") is not none and @friend is none
+pub live rivals: List<Entrant> = if @friend is some(friend) { [friend, @bird] } else { [@bird] }
 pub live entrants = [@you] + @rivals
 
 // Whose sheet the board shows once the game is over.
