@@ -3,6 +3,7 @@ import widgets/tabs
 import widgets/toasts
 import ./board { Board }
 import ./ending { Ending }
+import ./keyboard
 import ./masthead { Masthead }
 import ./scoreboard { Scoreboard }
 import ./session
@@ -11,7 +12,7 @@ import ./tray { Tray }
 const config = site.Config { base: "./" }
 
 view Page() {
-  <div class="garden light">
+  <div class="garden light" on.keydown={keyboard.press(event)}>
     <Masthead/>
     <main>
       if session.game.is_over() {

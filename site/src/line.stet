@@ -72,6 +72,13 @@ fn Line.bend_count(self) -> Int {
   bends
 }
 
+// The step that's this far from another on the grid, or none if that's over the edge.
+pub fn Line.step_beside(self, step: Step, down: Int, across: Int) -> Step? {
+  row = try Coordinate.of(@squares[step].row + down)
+  column = try Coordinate.of(@squares[step].column + across)
+  Step.of(try @squares.find(Square { row, column }))
+}
+
 pub fn all_steps() -> List<Step> {
   claim every step: Step { result.has(step) }
 

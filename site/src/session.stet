@@ -41,7 +41,7 @@ pub live shown = @rivals.first_where(rival => rival.player == @shown_player) els
 task begin_turn {
   restart on @seed, @game.moves
 
-  @pencil = Pencil {}
+  rub_out()
   @shown_player = :you
 }
 
@@ -61,13 +61,13 @@ pub fn show(player: Player) { @shown_player = player }
 
 pub fn pick_number(number: Number) { @pencil.number = number }
 
+pub fn aim_at(step: Step) { @pencil.step = step }
+
+pub fn rub_out() { @pencil = Pencil {} }
+
 // Picking the pencilled square again writes the number in it.
 pub fn pick_square(step: Step) {
-  if @pencil.step != step {
-    @pencil.step = step
-  } else if @pencil.move(@game) is some(move) {
-    play(move)
-  }
+  if @pencil.step != step { aim_at(step) } else if @pencil.move(@game) is some(move) { play(move) }
 }
 
 pub fn play(move: Move) {

@@ -1,0 +1,44 @@
+import test_tabs { BrowserTab, css, open_tab }
+import ./playing { inked, play_moves, steps_marked }
+import ./samples { short_game }
+
+with test_tabs
+
+fn press_all(tab: BrowserTab, keys: Str) {
+  for key in keys.split(' ') { tab.press(key) }
+}
+
+test "turns can be played by keys alone, and the pencil stops at the edge" {
+  tab = open_tab("/?seed=fern")
+  press_all(tab, "3 4 left left left left")
+  expect steps_marked(tab, "picked") == [14]
+  press_all(tab, "enter up up right down 6 4")
+  expect inked(tab) == "34" and steps_marked(tab, "picked") == [18]
+  tab.press("enter")
+  expect inked(tab) == "34 64"
+}
+
+test "a number that wasn't rolled can't be typed, and Escape rubs the pencil out" {
+  tab = open_tab("/?seed=fern")
+  press_all(tab, "4 3 1 1 down")
+  expect tab.is_visible("Write 43")
+  tab.press("escape")
+  expect tab.count(css(".picked, [aria-pressed=true]")) == 0
+}
+
+test "M takes a miss only when the roll is one" {
+  tab = open_tab("/?seed=fern")
+  tab.press("m")
+  expect tab.is_visible("Roll 1")
+  play_moves(tab, short_game[..5])
+  tab.press("m")
+  expect tab.is_visible("Roll 7")
+}
+
+test "keys in a dialog don't reach the game" {
+  tab = open_tab("/?seed=fern")
+  play_moves(tab, short_game[..5])
+  tab.click("New game")
+  press_all(tab, "m escape")
+  expect tab.is_visible("Roll 6")
+}
