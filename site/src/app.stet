@@ -3,6 +3,7 @@ import widgets/tabs
 import widgets/toasts
 import ./board { Board }
 import ./ending { Ending }
+import ./help { Primer }
 import ./keyboard
 import ./masthead { Masthead }
 import ./scoreboard { Scoreboard }
@@ -22,6 +23,7 @@ view Page() {
       }
       <div class="side">
         if session.game.is_over() { <Ending/> } else { <Tray/> }
+        if session.game.moves.is_empty() { <Primer/> }
         <Scoreboard/>
         <p class="seed">"Seed " <b>{session.game.seed.name}</b></p>
       </div>

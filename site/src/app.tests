@@ -13,3 +13,12 @@ test "the worm follows the seed's line, and each bridge shows what it's worth" {
   expect tab.texts(css(".bridge")).join(" ") == "2 2 3 2 2 2 5 2 2 2 5 2 5 2 5 2"
   expect tab.attribute(css(".bridge", text: "3"), "transform") == "translate(250 300)"
 }
+
+test "the first screen has the rules in brief, and a button gives the rest" {
+  tab = open_tab("/")
+  expect tab.count(css(".primer li")) == 3
+  tab.click("How to play")
+  expect tab.is_visible("Bridge the bends.")
+  tab.click("Close")
+  expect not tab.is_visible("Bridge the bends.")
+}

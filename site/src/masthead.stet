@@ -1,11 +1,13 @@
 // The title, and the buttons that open the page's dialogs.
 import icons { Icon }
+import ./help { Help }
 import ./new_game { NewGame }
 import ./share { Share }
 
 table Errand | label: Str {
   new_game   | "New game"
   share      | "Share"
+  help       | "How to play"
 }
 
 pub view Masthead() {
@@ -19,6 +21,7 @@ pub view Masthead() {
           match errand {
             :new_game => <Icon name={icons.dices}/>
             :share => <Icon name={icons.share_2}/>
+            :help => <Icon name={icons.book_open}/>
           }
           <span>{errand.label}</span>
         </button>
@@ -29,6 +32,7 @@ pub view Masthead() {
     match errand {
       :new_game => <NewGame on.close={@open = none}/>
       :share => <Share on.close={@open = none}/>
+      :help => <Help on.close={@open = none}/>
     }
   }
 }
