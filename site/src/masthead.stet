@@ -1,12 +1,14 @@
 // The title, and the buttons that open the page's dialogs.
 import icons { Icon }
 import ./help { Help }
+import ./history { History }
 import ./new_game { NewGame }
 import ./share { Share }
 
 table Errand | label: Str {
   new_game   | "New game"
   share      | "Share"
+  history    | "My games"
   help       | "How to play"
 }
 
@@ -21,6 +23,7 @@ pub view Masthead() {
           match errand {
             :new_game => <Icon name={icons.dices}/>
             :share => <Icon name={icons.share_2}/>
+            :history => <Icon name={icons.trophy}/>
             :help => <Icon name={icons.book_open}/>
           }
           <span>{errand.label}</span>
@@ -32,6 +35,7 @@ pub view Masthead() {
     match errand {
       :new_game => <NewGame on.close={@open = none}/>
       :share => <Share on.close={@open = none}/>
+      :history => <History on.close={@open = none}/>
       :help => <Help on.close={@open = none}/>
     }
   }

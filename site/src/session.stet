@@ -19,6 +19,7 @@ var opening_seed = todays_seed()
 live journal = storage.slot("wriggle-journal", Journal {})
 live seed = Seed.read(router.query("seed") else "") else @opening_seed
 pub live game = @journal.value.game_for(@seed)
+pub live played = @journal.value.entries
 
 pub var pencil = Pencil {}
 pub live preview = @pencil.preview(@game)

@@ -1,0 +1,37 @@
+// Every seed that has been played in this browser, with a link back to its game.
+import fields
+import extra/data_table
+import ./journal { Entry }
+import ./popup { Popup }
+import ./session
+
+data Row { seed: Text, best: Int? }
+Row is fields.Fields
+
+pub view History(on.close) {
+  live rows = session.played.map(entry => Row { seed: entry.seed, best: entry.best })
+  live columns = [
+    data_table.column("seed", "Seed"),
+    data_table.column("best", "Best score", numeric: true),
+  ]
+  live table = data_table.table(@rows, row => row.seed, @columns)
+
+  <Popup title="My games" on.close={on.close()}>
+    if @rows.is_empty() {
+      <p class="empty">"Once you write a number, your game will be kept here."</p>
+    } else {
+      <data_table.Table table={@table} label="Games" cards={false}>
+        view cell(row, field) {
+          if field == "seed" {
+            <a href="?seed={row.seed}" on.click={on.close()}>{row.seed}</a>
+          } else if row.best is some(best) {
+            "{best}"
+          } else {
+            <span class="muted">"unfinished"</span>
+          }
+        }
+      </data_table.Table>
+      if @table.page_count > 1 { <data_table.Footer table={@table}/> }
+    }
+  </Popup>
+}
