@@ -31,6 +31,13 @@ pub fn fit_of(sheet: Sheet, number: Number, step: Step) -> Fit {
   if wasted_squares(sheet.after(number, step)) > wasted_squares(sheet) { :tight } else { :roomy }
 }
 
+// What the picked number would earn from bridges in this square.
+pub fn Pencil.bonus_at(self, game: Game, step: Step) -> Int {
+  number = @number else return 0
+  if not game.sheet.fits(number, step) { return 0 }
+  score_of(game.sheet.after(number, step), game.bridges).bridges - game.score().bridges
+}
+
 // The numbers that a square can take, such as "23–41". It's empty if there are none.
 pub fn range_text(sheet: Sheet, step: Step) -> Text {
   match sheet.candidates(step) {

@@ -1,4 +1,5 @@
 .square {
+  position: relative;
   display: grid;
   place-items: center;
   width: 100%;
@@ -44,6 +45,20 @@
 
 .picked .spot { scale: 1.12; box-shadow: 0 0 0 0.6cqw white, 0 1cqw 2cqw #0008; }
 .square:focus-visible .spot { outline: 0.7cqw solid #123f9e; outline-offset: 0.5cqw; }
+
+.bonus {
+  position: absolute;
+  top: 12%;
+  right: 10%;
+  padding: 0.15em 0.35em;
+  border: 0.3cqw solid var(--ink);
+  border-radius: 1em;
+  background: var(--gold);
+  color: var(--ink);
+  font-size: max(2.6cqw, 11px);
+  font-weight: 800;
+  line-height: 1.1;
+}
 
 @media (hover: hover) {
   .square:enabled:not(.dead):hover .spot:not(.inked) { scale: 1.12; }

@@ -12,6 +12,7 @@ pub view Squares(game: Game, pencil: Pencil, on.pick: Step) {
     square = game.line.squares[step]
     fit = if pencil.number is some(number) { fit_of(game.sheet, number, step) } else { Fit.unfit }
     is_dead = game.sheet.is_dead(step)
+    bonus = pencil.bonus_at(game, step)
     <button
       id="square-{step}"
       class="plain square {fit.name}"
@@ -34,6 +35,7 @@ pub view Squares(game: Game, pencil: Pencil, on.pick: Step) {
       } else {
         <span class="spot">{hint(game.sheet, step)}</span>
       }
+      if bonus > 0 { <span class="bonus">"+{bonus}"</span> }
     </button>
   }
 }

@@ -59,3 +59,12 @@ test "each square and bridge shows what it has, or can still get" {
   expect steps_marked(tab, "dead") == all_steps().filter(step => step == 6 or step >= 10)
   expect tab.texts(css(".bridge.matched")) == ["3"] and tab.count(css(".bridge.lost")) == 15
 }
+
+test "a square that would complete bridges shows their bonus" {
+  tab = open_tab("/?seed=fern")
+  play_moves(tab, [:write(34, 7), :write(64, 19)])
+  tab.click("14")
+  expect tab.texts(css("#square-0 .bonus")) == ["+8"] and tab.count(css(".bonus")) == 1
+  tab.click("16")
+  expect tab.count(css(".bonus")) == 0
+}
