@@ -13,3 +13,12 @@ main {
 
 .seed { color: #d9b98f; text-align: center; overflow-wrap: anywhere; }
 .seed b { color: var(--paper); user-select: all; }
+
+@media (max-width: 52rem) {
+  main { grid-template-columns: minmax(0, clamp(20rem, 100dvh - 20rem, 36rem)); gap: 0.6rem; padding: 0.4rem 0.5rem 1rem; }
+  .side { gap: 0.7rem; }
+}
+
+@media (max-width: 60rem) and (orientation: landscape) {
+  main { grid-template-columns: minmax(0, max(20rem, 100dvh - 6rem)) minmax(0, 21rem); gap: 1rem; }
+}

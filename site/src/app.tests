@@ -22,3 +22,11 @@ test "the first screen has the rules in brief, and a button gives the rest" {
   tab.click("Close")
   expect not tab.is_visible("Bridge the bends.")
 }
+
+test "on a phone, the board and the whole turn fit without scrolling" {
+  tab = open_tab("/?seed=fern")
+  tab.resize(375, 667)
+  expect not tab.overflows_horizontally(css("html"))
+  button = tab.bounding_box("Write")
+  expect button.y + button.height <= 667.0
+}

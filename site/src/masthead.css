@@ -16,3 +16,10 @@ h1 em { color: var(--berry); }
 nav { display: flex; }
 nav button { color: var(--ink); font-weight: 600; }
 nav button:hover { background: #ffffffa0; }
+
+@media (max-width: 62rem) {
+  header { gap: 0; padding: 0.3rem 0.4rem 26px 0.8rem; background-size: auto 26px, 100% calc(100% - 9px); }
+  h1 { font-size: clamp(0.8rem, 3.5vw, 1.6rem); }
+  nav button { padding-inline: 0.55rem; }
+  nav span { display: none; }
+}

@@ -26,3 +26,12 @@
 
 .go { height: 2.9rem; font-size: 1.05rem; font-weight: 700; }
 .missed .go { background: var(--ink); }
+
+/* On a phone, the board and the whole of the tray have to fit on the screen together. */
+@media (max-width: 52rem) {
+  .tray { --die-size: 2.6rem; grid-template-columns: 1fr auto 1fr; align-items: center; gap: 0.4rem; padding: 0.6rem 0.8rem 0.8rem; }
+  .tray h2 { font-size: 1rem; text-align: start; }
+  .offers, .advice, .go { grid-column: 1 / -1; }
+  .dice { gap: 0.6rem; }
+  .advice { font-size: 0.875rem; line-height: 1.3; }
+}
