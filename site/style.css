@@ -14,6 +14,7 @@
   --faded-ink: #76594e;
   --gold: #ffcf4a;
   --berry: #c2385a;
+  --secondary: #f1e2c8;
 }
 
 body { background: var(--soil); }
@@ -34,6 +35,7 @@ body { background: var(--soil); }
   background: var(--paper);
   box-shadow: 0 5px 0 var(--deep-soil);
 }
+.panel p, .popup p, .popup h2 { margin: 0; }
 .panel h2 { font-size: 1.15rem; text-align: center; }
 
 .pair { display: grid; grid-template-columns: 1fr 1fr; gap: 0.5rem; }

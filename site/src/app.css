@@ -11,7 +11,7 @@ main {
 
 .side { display: grid; grid-template-columns: minmax(0, 1fr); gap: 1rem; }
 
-.seed { color: #d9b98f; text-align: center; overflow-wrap: anywhere; }
+.seed { margin: 0; color: #d9b98f; text-align: center; overflow-wrap: anywhere; }
 .seed b { color: var(--paper); user-select: all; }
 
 @media (max-width: 52rem) {

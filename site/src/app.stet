@@ -23,8 +23,8 @@ view Page() {
       }
       <div class="side">
         if session.game.is_over() { <Ending/> } else { <Tray/> }
-        if session.game.moves.is_empty() { <Primer/> }
         <Scoreboard/>
+        if not session.game.is_over() { <Primer/> }
         <p class="seed">"Seed " <b>{session.game.seed.name}</b></p>
       </div>
     </main>

@@ -4,6 +4,7 @@
 .sum { color: var(--faded-ink); }
 .verdict { text-wrap: balance; }
 .verdict.won { color: #2f6d1f; font-weight: 700; }
+.caption { margin: 0.4rem 0 -0.7rem; color: var(--faded-ink); }
 .sheets { justify-content: center; }
 
 @media (prefers-reduced-motion: no-preference) {

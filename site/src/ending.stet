@@ -27,10 +27,11 @@ pub view Ending() {
         </p>
       }
     </div>
+    <small class="caption">"Compare the finished worms"</small>
     <tabs.Tabs
       id="sheets"
       class="sheets"
-      aria-label="Whose worm to show"
+      aria-label="Finished worms"
       items={session.entrants.map(entrant => entrant.player)}
       selected={session.shown.player}
       on.select={session.show(value)}

@@ -8,6 +8,6 @@ dd { margin: 0; }
 .bead { width: 1.3rem; height: 1.3rem; border-radius: 50%; background: var(--gold); font-size: 0.75rem; }
 .rise, .crosses { color: var(--berry); font-size: 1.5rem; }
 
-.primer { display: grid; gap: 0.5rem; margin: 0; padding: 0.25rem 1.1rem; color: #e6cfb0; list-style: none; }
-.primer li { margin: 0; }
+.primer { display: grid; gap: 0.3rem; margin: 0; padding: 0 1.1rem; color: #e6cfb0; list-style: none; }
+.primer li { margin: 0; line-height: 1.3; }
 .primer b { color: var(--gold); }

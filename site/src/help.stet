@@ -9,7 +9,7 @@ pub view Help(on.close) {
         <b>"Pick a number. "</b>
         "Any two of the three dice make one, in either order."
       </dd>
-      <dt><Tile number={23}/><span class="rise">"›"</span><Tile number={41}/></dt>
+      <dt><Tile number={23}/><span class="rise">"→"</span><Tile number={41}/></dt>
       <dd>
         <b>"Keep the worm rising. "</b>
         "Write it in any square, so long as the numbers climb from tail to head with no repeats. "

@@ -11,6 +11,14 @@ header {
 }
 
 h1 { margin: 0; color: var(--ink); font-size: clamp(1.05rem, 3.2vw, 1.7rem); }
+h1::after {
+  content: "";
+  position: absolute;
+  width: 56px;
+  height: 49px;
+  margin: 4px 0 0 1.25rem;
+  background: url(../bird.svg);
+}
 h1 em { color: var(--berry); }
 
 nav { display: flex; }
@@ -21,5 +29,5 @@ nav button:hover { background: #ffffffa0; }
   header { gap: 0; padding: 0.3rem 0.4rem 26px 0.8rem; background-size: auto 26px, 100% calc(100% - 9px); }
   h1 { font-size: clamp(0.8rem, 3.5vw, 1.6rem); }
   nav button { padding-inline: 0.55rem; }
-  nav span { display: none; }
+  h1::after, nav span { display: none; }
 }

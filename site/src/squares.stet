@@ -33,7 +33,9 @@ pub view Squares(game: Game, pencil: Pencil, on.pick: Step) {
           {number}
         </span>
       } else {
-        <span class="spot">{hint(game.sheet, step)}</span>
+        <span class="spot">
+          if not game.is_over() { {hint(game.sheet, step)} }
+        </span>
       }
       if bonus > 0 { <span class="bonus">"+{bonus}"</span> }
     </button>

@@ -1,5 +1,5 @@
-polyline, .segment, .chevron, .mouth { fill: none; stroke-linejoin: round; }
-polyline, .chevron, .mouth { stroke-linecap: round; }
+polyline, .segment, .arrow, .mouth { fill: none; stroke-linejoin: round; }
+polyline, .arrow, .mouth { stroke-linecap: round; }
 
 .burrow { stroke: var(--deep-soil); stroke-width: 101; }
 .belly { stroke: #a8505a; stroke-width: 66; translate: 0 4px; }
@@ -7,7 +7,7 @@ polyline, .chevron, .mouth { stroke-linecap: round; }
 .flesh { color: hsl(calc(26 - var(--step) * 1.8) calc(96% - var(--step) * 1%) calc(84% - var(--step) * 1.1%)); }
 .segment { stroke: currentColor; stroke-width: 66; }
 .end { fill: currentColor; }
-.chevron { stroke: #7a1f38; stroke-opacity: 0.5; stroke-width: 4; }
+.arrow { stroke: #7a1f38; stroke-opacity: 0.55; stroke-width: 3.2; }
 
 .pupil { fill: var(--ink); }
 .mouth { stroke: var(--ink); stroke-width: 3; }

@@ -8,7 +8,8 @@ pub table Mood | mouth: Str {
   glum         | "M-9 36 Q0 29 9 36"
 }
 
-pub view Worm(line: Line, mood: Mood) {
+// The children are drawn over the body, and under the face.
+pub view Worm(line: Line, mood: Mood, children: view()) {
   live course = all_steps().map(step => center(line, step).text()).join(", ")
 
   <g>
@@ -18,17 +19,19 @@ pub view Worm(line: Line, mood: Mood) {
       <g class="flesh" style.--step={step}>
         <path class="segment" d={segment_path(line, step)}/>
         if step == 0 { <Tail line={line}/> }
-        if step == square_count - 1 { <Head at={center(line, step)} mood={mood}/> }
       </g>
     }
+    // Without its shaft, an arrow between two numbers would read as "greater than".
     for step in 1..square_count {
       joint = halfway(line, step - 1, step)
       <path
-        class="chevron"
-        d="M-5 -11 L5 0 L-5 11"
+        class="arrow"
+        d="M-10 0 H9 M2 -6 L9 0 L2 6"
         transform="translate({joint.x} {joint.y}) rotate({heading(line, step - 1, step)})"
       />
     }
+    children()
+    <Head at={center(line, square_count - 1)} mood={mood}/>
   </g>
 }
 
@@ -44,8 +47,8 @@ view Tail(line: Line) {
 }
 
 view Head(at: Point, mood: Mood) {
-  <g transform="translate({at.x} {at.y})">
-    <circle class="end" r="42"/>
+  <g class="flesh" style.--step={square_count - 1} transform="translate({at.x} {at.y})">
+    <circle class="end" r="39.5"/>
     for x in [-23, 23] {
       <g class="eye">
         <circle cx={x} cy="-35" r="12" fill="white"/>
