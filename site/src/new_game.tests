@@ -42,3 +42,11 @@ test "the result has a button for another worm" {
   tab.click("Another worm")
   expect tab.is_visible("Roll 1") and tab.texts(css(".seed b")) != ["fern"]
 }
+
+test "a friend's whole link can be pasted in place of the seed" {
+  tab = open_tab("/")
+  tab.click("New game")
+  tab.type(field, "https://example.com/wriggle/?seed=fern&friend=53a66b ")
+  tab.click("Play this seed")
+  expect tab.texts(css(".seed b")) == ["fern"] and tab.texts(css(".friend .points")) == ["0 of 2"]
+}

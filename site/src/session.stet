@@ -8,6 +8,7 @@ import ./bird { birds_game }
 import ./contest { Entrant, Player, friend_from }
 import ./dice { Number }
 import ./game { Move }
+import ./invitation { Invitation }
 import ./journal { Journal }
 import ./line { Step }
 import ./pencil { Pencil }
@@ -56,7 +57,7 @@ pub fn any_seed() -> Seed {
   Seed.made_up(edit rng)
 }
 
-pub fn open(chosen: Seed) { router.push("?seed={chosen.name}") }
+pub fn open(chosen: Seed) { router.push(Invitation { seed: chosen }.href()) }
 
 pub fn show(player: Player) { @shown_player = player }
 

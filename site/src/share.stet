@@ -1,6 +1,7 @@
 // A link that gives a friend the same dice. After a game it has the moves too, to race against.
 import browser
 import widgets/toasts
+import ./invitation { Invitation }
 import ./popup { Popup }
 import ./session
 import ./transcript
@@ -9,8 +10,9 @@ pub view Share(on.close) {
   var page_address = "{window.origin}{window.location.pathname}"
 
   live game = session.game
-  live moves = if @game.is_over() { "&friend={transcript.write(@game)}" } else { "" }
-  live link = "{@page_address}?seed={@game.seed.name.percent_encode()}{@moves}"
+  live moves: Text? = if @game.is_over() { transcript.write(@game) } else { none }
+  live invitation = Invitation { seed: @game.seed, moves: @moves }
+  live link = "{@page_address}{@invitation.href()}"
 
   <Popup title="Share these dice" on.close={on.close()}>
     <p>
