@@ -19,6 +19,8 @@ pub type Game {
   claim @moves.count(move => move is :miss) <= 3
 
 pub fn Game.new(seed: Seed) -> Game {
+  claim result.seed == seed and result.line == seed.line() and result.moves.is_empty()
+
   line = seed.line()
   Game { seed, bridges: bridges_of(line), line, sheet: Sheet(), moves: [] }
 }
@@ -74,6 +76,11 @@ pub fn Game.play(edit self, move: Move) -> Bool {
 
   claim if result { @moves == old @moves + [move] } else { identical(self, old self) }
   claim if result and move is :write(number, step) { @sheet.numbers[step] == number }
+
+  claim every step: Step {
+    is_target = move is :write(_, target) and target == step
+    is_target or @sheet.numbers[step] == (old @sheet).numbers[step]
+  }
 
   // No move rubs out a number, or changes the line or the seed.
   claim every step: Step {
