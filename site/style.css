@@ -14,7 +14,7 @@
   --faded-ink: #76594e;
   --gold: #ffcf4a;
   --berry: #c2385a;
-  --secondary: #f1e2c8;
+  --secondary: #f6ead4;
 }
 
 body { background: var(--soil); }
