@@ -30,3 +30,8 @@ test "on a phone, the board and the whole turn fit without scrolling" {
   button = tab.bounding_box("Write")
   expect button.y + button.height <= 667.0
 }
+
+test "nothing that's done at random breaks the page" {
+  set_time_limit(120s)
+  open_tab("/?seed=fern&friend=53a66b").run_random_steps(80)
+}

@@ -58,3 +58,11 @@ test "with no seed, it's the player's own date that's played, and midnight doesn
   wait(24h)
   expect tab.texts(css(".seed b")) == [today]
 }
+
+test "a journal that can't be read leaves a game that can be played" {
+  tab = open_tab("/?seed=fern")
+  tab.store(:local, "wriggle-journal", "not json")
+  tab.reload()
+  play_moves(tab, short_game[..1])
+  expect inked(tab) == "54"
+}
