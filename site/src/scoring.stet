@@ -20,10 +20,6 @@ pub fn bridges_of(line: Line) -> List<Bridge> {
 
   var bridges = List<Bridge>()
   for later, square in line.squares {
-    invariant every pair: Bridge {
-      bridges.has(pair) == (is_bridge(line, pair) and pair.later < later)
-    }
-
     for earlier in 0..later {
       invariant every pair: Bridge {
         is_passed = pair.later < later or (pair.later == later and pair.earlier < earlier)

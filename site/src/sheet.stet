@@ -103,8 +103,6 @@ pub spec fn could_be_filled(sheet: Sheet, step: Step) -> Bool {
 pub proof fn dead_squares_stay_dead(sheet: Sheet, dead: Step, number: Number, step: Step) {
   require sheet.is_dead(dead) and sheet.fits(number, step)
   claim sheet.after(number, step).is_dead(dead)
-
-  prove offers(roll_offering(number), number)
 }
 
 // Whether every square is either written or dead.
