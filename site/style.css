@@ -14,7 +14,7 @@
   --faded-ink: #76594e;
   --gold: #ffcf4a;
   --berry: #c2385a;
-  --secondary: #f6ead4;
+  --secondary: light-dark(#f6ead4, #241612);
 }
 
 body { background: var(--soil); }

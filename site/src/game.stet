@@ -1,6 +1,6 @@
 // One game, from its first roll to its end.
 import ./dice { Number, Roll, offers }
-import ./line { Line, Step, all_steps }
+import ./line { Line, Step }
 import ./scoring { Bridge, Score, bridges_of, score_of }
 import ./seed { Seed }
 import ./sheet { Sheet }

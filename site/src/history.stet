@@ -1,7 +1,6 @@
 // Every seed that has been played in this browser, with a link back to its game.
 import fields
 import extra/data_table
-import ./journal { Entry }
 import ./popup { Popup }
 import ./session
 

@@ -1,6 +1,5 @@
 // What a sheet's empty squares can still hope for.
 import ./dice { Number, all_numbers, all_rolls }
-import ./line { Step, all_steps }
 import ./sheet { Sheet }
 
 // A run of empty squares, and how many different numbers could go in it.

@@ -1,3 +1,4 @@
+import ./line { Step, all_steps }
 import ./samples { sheet_with }
 
 test "gaps count only the numbers that dice can spell" {

@@ -1,6 +1,6 @@
 // A sheet scores for each number on it, and for each bridge whose last digits match.
 import ./dice { Number }
-import ./line { Line, Step, all_steps, are_side_by_side, square_count }
+import ./line { Line, Step, are_side_by_side, square_count }
 import ./sheet { Sheet }
 
 // Two squares that are side by side on the grid, but don't follow each other on the line.
