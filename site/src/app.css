@@ -20,5 +20,5 @@ main {
 }
 
 @media (max-width: 60rem) and (orientation: landscape) {
-  main { grid-template-columns: minmax(0, max(20rem, 100dvh - 6rem)) minmax(0, 21rem); gap: 1rem; }
+  main { grid-template-columns: minmax(0, max(19rem, 100dvh - 6rem)) minmax(0, 21rem); gap: 1rem; }
 }

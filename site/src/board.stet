@@ -13,10 +13,11 @@ pub view Board(game: Game, pencil: Pencil = Pencil {}, on.pick: Step) {
 
   <div class="board">
     <svg viewBox="0 0 500 500" aria-hidden="true">
-      <Worm line={game.line} mood={mood_of(game)}/>
-      for i, bridge in game.bridges key i {
-        <BridgeMark line={game.line} bridge={bridge} sheet={@preview}/>
-      }
+      <Worm line={game.line} mood={mood_of(game)}>
+        for i, bridge in game.bridges key i {
+          <BridgeMark line={game.line} bridge={bridge} sheet={@preview}/>
+        }
+      </Worm>
     </svg>
     <div class="squares" role="group" aria-label="Squares, from tail to head">
       <Squares game={game} pencil={pencil} on.pick={on.pick(value)}/>

@@ -28,7 +28,7 @@
 .missed .go { background: var(--ink); }
 
 /* On a phone, the board and the whole of the tray have to fit on the screen together. */
-@media (max-width: 52rem) {
+@media (max-width: 52rem), (max-height: 28rem) {
   .tray { --die-size: 2.6rem; grid-template-columns: 1fr auto 1fr; align-items: center; gap: 0.4rem; padding: 0.6rem 0.8rem 0.8rem; }
   .tray h2 { font-size: 1rem; text-align: start; }
   .offers, .advice, .go { grid-column: 1 / -1; }
