@@ -32,3 +32,16 @@ test "afterward, the board can show the bird's worm" {
   tab.click(role(:tab, "You"))
   expect inked(tab) == "54 55 61 62 63 64 66"
 }
+
+test "only a win is highlighted" {
+  tab = open_tab("/?seed=fern&friend=53a66b")
+  play_moves(tab, short_game)
+  expect tab.texts(css(".won")) == ["You beat your friend by 8 points!"]
+}
+
+test "a double click on the last miss doesn't sweep the result away" {
+  tab = open_tab("/?seed=fern")
+  play_moves(tab, short_game[..9])
+  tab.double_click("Take the miss")
+  expect tab.is_visible("That's three misses")
+}

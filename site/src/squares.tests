@@ -68,3 +68,13 @@ test "a square that would complete bridges shows their bonus" {
   tab.click("16")
   expect tab.count(css(".bonus")) == 0
 }
+
+test "a bridge lights up under the pencil, and goes out if the pencil moves" {
+  tab = open_tab("/?seed=fern")
+  play_moves(tab, short_game[..1])
+  tab.click("64")
+  click_square(tab, 7)
+  expect tab.texts(css(".bridge.matched")) == ["3"]
+  click_square(tab, 8)
+  expect tab.count(css(".bridge.matched")) == 0
+}
