@@ -39,14 +39,9 @@ pub view Ending() {
       view label(player) { {player.label} }
     </tabs.Tabs>
     <button class="primary" on.click={@is_sharing = true}>"Challenge a friend"</button>
-    // These appear where "Take the miss" was, so they ignore the end of a double click on that.
     <div class="pair">
-      <button on.click={if event.click_count <= 1 { session.restart() }}>
-        "Same dice again"
-      </button>
-      <button on.click={if event.click_count <= 1 { session.open(session.any_seed()) }}>
-        "Another worm"
-      </button>
+      <button on.click={session.restart()}>"Same dice again"</button>
+      <button on.click={session.open(session.any_seed())}>"Another worm"</button>
     </div>
   </section>
   if @is_sharing { <Share on.close={@is_sharing = false}/> }
