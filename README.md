@@ -42,6 +42,7 @@ The page opens on today's worm, and **New game** gives a random one, or any seed
 ## What's only tested
 
 - All that the page draws and does, including that it shades the dead squares and no others.
+- The one-line definition of "side by side", which the code and its claims share.
 - Scores, wasted squares, the miss risk, and which bridges are faded as lost.
 - Reading seeds, links and saved games, and play in two tabs at once.
 - That lines are twisty, that the dice fall in every way, and that the bird plays well.
