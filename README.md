@@ -36,13 +36,12 @@ The page opens on today's worm, and **New game** gives a random one, or any seed
 - While the game is on, a write is accepted exactly when the number is on offer and fits, and a miss exactly when nothing on offer fits anywhere. A refused move changes nothing, and no move changes any square but its own.
 - The game is over exactly when there have been three misses, or no square can be filled.
 - A square is dead exactly when it's empty and no possible roll could fill it, and it then stays dead.
-- The bridges found for a line are the pairs that are side by side and don't follow each other.
+- The bridges found for a line are the pairs that are side by side and don't follow each other, and none is listed twice. Side by side means sharing an edge.
 - Two games with one seed have the same roll on the same turn, however they've been played.
 
 ## What's only tested
 
 - All that the page draws and does, including that it shades the dead squares and no others.
-- The one-line definition of "side by side", which the code and its claims share.
 - Scores, wasted squares, the miss risk, and which bridges are faded as lost.
 - Reading seeds, links and saved games, and play in two tabs at once.
 - That lines are twisty, that the dice fall in every way, and that the bird plays well.

@@ -14,6 +14,11 @@ pub data Square { row: Coordinate, column: Coordinate }
 pub type Step = Int where 0 <= it < square_count
 
 pub fn are_side_by_side(a: Square, b: Square) -> Bool {
+  // They share an edge, so they're next to each other in one row or in one column.
+  spec in_a_row = a.row == b.row and (a.column == b.column + 1 or b.column == a.column + 1)
+  spec in_a_column = a.column == b.column and (a.row == b.row + 1 or b.row == a.row + 1)
+  claim result == (in_a_row or in_a_column)
+
   (a.row - b.row).abs() + (a.column - b.column).abs() == 1
 }
 

@@ -17,10 +17,12 @@ spec fn is_bridge(line: Line, pair: Bridge) -> Bool {
 
 pub fn bridges_of(line: Line) -> List<Bridge> {
   claim every pair: Bridge { result.has(pair) == is_bridge(line, pair) }
+  claim result.all_distinct(bridge => bridge)
 
   var bridges = List<Bridge>()
   for later, square in line.squares {
     for earlier in 0..later {
+      invariant bridges.all_distinct(bridge => bridge)
       invariant every pair: Bridge {
         is_passed = pair.later < later or (pair.later == later and pair.earlier < earlier)
         bridges.has(pair) == (is_bridge(line, pair) and is_passed)
