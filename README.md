@@ -37,6 +37,7 @@ The page opens on today's worm, and **New game** gives a random one, or any seed
 - The game is over exactly when there have been three misses, or no square can be filled.
 - A square is dead exactly when it's empty and no possible roll could fill it, and it then stays dead.
 - The bridges found for a line are the pairs that are side by side and don't follow each other, and none is listed twice. Side by side means sharing an edge.
+- Every game, even one from a link, has its seed's line and that line's bridges. Its sheet starts blank and holds just what its moves wrote, and each of those moves kept the rules with its own turn's dice.
 - Two games with one seed have the same roll on the same turn, however they've been played.
 
 ## What's only tested

@@ -17,9 +17,47 @@ pub type Game {
   pub readonly moves: List<Move>,
 }
   claim @moves.count(move => move is :miss) <= 3
+  // The line is the seed's, and the bridges are that line's.
+  claim @line == @seed.line()
+  claim @bridges == bridges_of(@line)
+  // The sheet is what the moves wrote, and nothing else.
+  claim is_written_by(@sheet, @moves)
+  // Every move kept the rules, with its own turn's dice.
+  claim every turn, move in @moves { keeps_the_rules(move, @seed.roll(turn), @moves[..turn]) }
+
+// What these moves leave in a square that began empty.
+pub spec fn written_at(moves: [Move], step: Step) -> Number? {
+  last = moves.last() else return none
+  if last is :write(number, target) and target == step { return number }
+  written_at(moves[..moves.size - 1], step)
+}
+
+pub spec fn is_written_by(sheet: Sheet, moves: [Move]) -> Bool {
+  every step: Step { sheet.numbers[step] == written_at(moves, step) }
+}
+
+spec fn fits_after(moves: [Move], number: Number, step: Step) -> Bool {
+  every other: Step {
+    if written_at(moves, other) is some(written) {
+      (other < step and written < number) or (other > step and written > number)
+    }
+  }
+}
+
+spec fn keeps_the_rules(move: Move, roll: Roll, earlier: [Move]) -> Bool {
+  match move {
+    :write(number, step) => offers(roll, number) and fits_after(earlier, number, step)
+    :miss => every number: Number {
+      every step: Step {
+        not (offers(roll, number) and fits_after(earlier, number, step))
+      }
+    }
+  }
+}
 
 pub fn Game.new(seed: Seed) -> Game {
   claim result.seed == seed and result.line == seed.line() and result.moves.is_empty()
+  claim every step: Step { result.sheet.numbers[step] is none }
 
   line = seed.line()
   Game { seed, bridges: bridges_of(line), line, sheet: Sheet(), moves: [] }
@@ -31,15 +69,24 @@ pub fn Game.misses(self) -> Int { @moves.count(move => move is :miss) }
 
 pub fn Game.score(self) -> Score { score_of(@sheet, @bridges) }
 
-// The score as it stood after this many rolls.
-pub fn Game.score_after(self, turns: Size) -> Score {
+// The sheet as it stood after this many rolls.
+pub fn Game.sheet_after(self, turns: Size) -> Sheet {
+  claim is_written_by(result, @moves[..min(turns, @moves.size)])
+  claim if turns >= @moves.size { result == @sheet }
+  claim never panics
+
   var sheet = Sheet()
-  for move in @moves[..min(turns, @moves.size)] {
+  for turn, move in @moves[..min(turns, @moves.size)] {
+    invariant is_written_by(sheet, @moves[..turn])
+
+    prove keeps_the_rules(@moves[turn], @seed.roll(turn), @moves[..turn])
     if move is :write(number, step) { sheet.write(number, step) }
   }
 
-  score_of(sheet, @bridges)
+  sheet
 }
+
+pub fn Game.score_after(self, turns: Size) -> Score { score_of(@sheet_after(turns), @bridges) }
 
 // On a finished sheet every roll would miss, so nobody is made to sit through them.
 pub fn Game.is_over(self) -> Bool {
@@ -49,6 +96,14 @@ pub fn Game.is_over(self) -> Bool {
 }
 
 pub fn Game.allows(self, move: Move) -> Bool {
+  claim result == (not @is_over() and keeps_the_rules(move, @roll(), @moves))
+
+  prove every number: Number {
+    every step: Step {
+      fits_after(@moves, number, step) == @sheet.fits(number, step)
+    }
+  }
+
   if @is_over() { return false }
   match move {
     :write(number, step) => @roll().numbers().has(number) and @sheet.fits(number, step)

@@ -26,3 +26,9 @@ test "the game also ends when no square is left to fill" {
   game = fern_after([:write(54, 0), :write(66, 1)])
   expect game.is_over() and game.misses() == 0
 }
+
+test "a running score starts from nothing, stands still at a miss, and stays at the final score" {
+  game = fern_after(short_game)
+  expect List.filled_by(12, turns => game.score_after(turns).total())
+    == [0, 1, 5, 6, 7, 8, 8, 8, 9, 10, 10, 10]
+}
