@@ -1,7 +1,7 @@
 // One game, from its first roll to its end.
 import ./dice { Number, Roll, offers }
 import ./line { Line, Step }
-import ./scoring { Bridge, Score, bridges_of, score_of }
+import ./scoring { Bridge, Score, bridges_of, is_score_due, score_of }
 import ./seed { Seed }
 import ./sheet { Sheet }
 
@@ -67,7 +67,11 @@ pub fn Game.roll(self) -> Roll { @seed.roll(@moves.size) }
 
 pub fn Game.misses(self) -> Int { @moves.count(move => move is :miss) }
 
-pub fn Game.score(self) -> Score { score_of(@sheet, @bridges) }
+pub fn Game.score(self) -> Score {
+  claim is_score_due(result, @line, @sheet)
+
+  score_of(@sheet, @bridges)
+}
 
 // The sheet as it stood after this many rolls.
 pub fn Game.sheet_after(self, turns: Size) -> Sheet {
@@ -86,7 +90,13 @@ pub fn Game.sheet_after(self, turns: Size) -> Sheet {
   sheet
 }
 
-pub fn Game.score_after(self, turns: Size) -> Score { score_of(@sheet_after(turns), @bridges) }
+pub fn Game.score_after(self, turns: Size) -> Score {
+  claim is_score_due(result, @line, @sheet_after(turns))
+  claim if turns == 0 { result.total() == 0 }
+  claim if turns >= @moves.size { result == @score() }
+
+  score_of(@sheet_after(turns), @bridges)
+}
 
 // On a finished sheet every roll would miss, so nobody is made to sit through them.
 pub fn Game.is_over(self) -> Bool {

@@ -4,7 +4,7 @@ import ./line { Line, Step, are_side_by_side, square_count }
 import ./sheet { Sheet }
 
 // Two squares that are side by side on the grid, but don't follow each other on the line.
-pub data Bridge { earlier: Step, later: Step }
+pub data Bridge { earlier: Step, later: Step } where earlier < later
 
 pub data Score { numbers: Int, bridges: Int }
 
@@ -15,13 +15,58 @@ spec fn is_bridge(line: Line, pair: Bridge) -> Bool {
   pair.later > pair.earlier + 1 and are_side_by_side(a, b)
 }
 
+// The rule for scoring.
+pub spec fn is_score_due(score: Score, line: Line, sheet: Sheet) -> Bool {
+  (written, bonus) = (sheet.numbers.count(entry => entry is not none), bonus_due(line, sheet))
+  score.numbers == written and score.bridges == bonus and score.total() == written + bonus
+}
+
+// This goes over each pair of squares once, and uses no list of bridges.
+spec fn bonus_due(line: Line, sheet: Sheet) -> Int {
+  range_list(0, square_count).sum(later => bonus_back_from(line, sheet, later))
+}
+
+spec fn bonus_back_from(line: Line, sheet: Sheet, later: Int) -> Int {
+  range_list(0, later).sum(earlier => bonus_between(line, sheet, earlier, later))
+}
+
+spec fn bonus_between(line: Line, sheet: Sheet, earlier: Int, later: Int) -> Int {
+  if not (0 <= earlier and earlier + 1 < later < square_count) { return 0 }
+  if not are_side_by_side(line.squares[earlier], line.squares[later]) { return 0 }
+  earned_by(Bridge { earlier, later }, sheet)
+}
+
+spec fn earned_by(bridge: Bridge, sheet: Sheet) -> Int {
+  low = sheet.numbers[bridge.earlier] else return 0
+  high = sheet.numbers[bridge.later] else return 0
+  if low % 10 != high % 10 { return 0 }
+  steps_apart = bridge.later - bridge.earlier
+  if steps_apart <= 5 { 2 } else if steps_apart <= 11 { 3 } else { 5 }
+}
+
 pub fn bridges_of(line: Line) -> List<Bridge> {
   claim every pair: Bridge { result.has(pair) == is_bridge(line, pair) }
   claim result.all_distinct(bridge => bridge)
+  claim every sheet: Sheet {
+    result.sum(it => earned_by(it, sheet)) == bonus_due(line, sheet)
+  }
 
   var bridges = List<Bridge>()
   for later, square in line.squares {
+    invariant bridges.size <= later * square_count
+    invariant every sheet: Sheet {
+      bridges.sum(it => earned_by(it, sheet))
+        == range_list(0, later).sum(it => bonus_back_from(line, sheet, it))
+    }
+
     for earlier in 0..later {
+      invariant bridges.size <= later * square_count + earlier
+      invariant every sheet: Sheet {
+        bridges.sum(it => earned_by(it, sheet))
+          == range_list(0, later).sum(it => bonus_back_from(line, sheet, it))
+            + range_list(0, earlier).sum(it => bonus_between(line, sheet, it, later))
+      }
+
       invariant bridges.all_distinct(bridge => bridge)
       invariant every pair: Bridge {
         is_passed = pair.later < later or (pair.later == later and pair.earlier < earlier)
@@ -70,6 +115,18 @@ fn possible_at(sheet: Sheet, step: Step) -> List<Number> {
 }
 
 pub fn score_of(sheet: Sheet, bridges: [Bridge]) -> Score {
+  claim result.numbers == sheet.numbers.count(entry => entry is not none)
+  claim result.bridges == bridges.sum(bridge => earned_by(bridge, sheet))
+
   matched = bridges.filter(bridge => bridge.is_matched(sheet))
   Score { numbers: sheet.written_count(), bridges: matched.sum(bridge => bridge.points()) }
+}
+
+// Nobody loses by writing a number: it gains a point, and takes no bonus away.
+pub proof fn writing_always_gains(sheet: Sheet, bridges: [Bridge], number: Number, step: Step) {
+  require sheet.fits(number, step)
+
+  spec written = sheet.after(number, step)
+  claim score_of(written, bridges).numbers == score_of(sheet, bridges).numbers + 1
+  claim score_of(written, bridges).bridges >= score_of(sheet, bridges).bridges
 }
