@@ -37,9 +37,10 @@ The page opens on today's worm, and **New game** gives a random one, or any seed
 - The game is over exactly when there have been three misses, or no square can be filled.
 - A square is dead exactly when it's empty and no possible roll could fill it, and it then stays dead.
 - The bridges found for a line are the pairs that are side by side and don't follow each other, and none is listed twice. Side by side means sharing an edge.
-- Every game, even one from a link, has its seed's line and that line's bridges. Its sheet starts blank and holds just what its moves wrote, and each of those moves kept the rules with its own turn's dice.
+- Every game, even one from a link, has its seed's line and that line's bridges. Its sheet starts blank and holds just what its moves wrote, and each of those moves kept the rules with its own turn's dice. None came after the end.
 - A game's score is 1 for each number, plus 2, 3 or 5 for each bridge whose last digits match, counted once. Writing a number always raises it.
 - A rival's running score is the score of just the moves made so far. It starts at 0, and ends at their final score.
+- The early bird doesn't peek. On two seeds with one line and the same first rolls, it makes the same first moves, whatever is rolled later. It never gives up before its game is over.
 - Two games with one seed have the same roll on the same turn, however they've been played.
 
 ## What's only tested

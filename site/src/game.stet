@@ -1,5 +1,5 @@
 // One game, from its first roll to its end.
-import ./dice { Number, Roll, offers }
+import ./dice { Number, Roll, offers, roll_offering }
 import ./line { Line, Step }
 import ./scoring { Bridge, Score, bridges_of, is_score_due, score_of }
 import ./seed { Seed }
@@ -24,6 +24,8 @@ pub type Game {
   claim is_written_by(@sheet, @moves)
   // Every move kept the rules, with its own turn's dice.
   claim every turn, move in @moves { keeps_the_rules(move, @seed.roll(turn), @moves[..turn]) }
+  // No move came after the end.
+  claim every turn in 0..@moves.size { not have_ended(@moves[..turn]) }
 
 // What these moves leave in a square that began empty.
 pub spec fn written_at(moves: [Move], step: Step) -> Number? {
@@ -52,6 +54,12 @@ spec fn keeps_the_rules(move: Move, roll: Roll, earlier: [Move]) -> Bool {
         not (offers(roll, number) and fits_after(earlier, number, step))
       }
     }
+  }
+}
+
+pub spec fn have_ended(moves: [Move]) -> Bool {
+  moves.count(move => move is :miss) == 3 or every number: Number {
+    every step: Step { not fits_after(moves, number, step) }
   }
 }
 
@@ -101,6 +109,14 @@ pub fn Game.score_after(self, turns: Size) -> Score {
 // On a finished sheet every roll would miss, so nobody is made to sit through them.
 pub fn Game.is_over(self) -> Bool {
   claim result == (@misses() == 3 or @sheet.is_finished())
+  claim result == have_ended(@moves)
+
+  prove every number: Number {
+    every step: Step {
+      fits_after(@moves, number, step)
+        == (offers(roll_offering(number), number) and @sheet.fits(number, step))
+    }
+  }
 
   @misses() >= miss_limit or @sheet.is_finished()
 }
