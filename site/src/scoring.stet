@@ -1,7 +1,7 @@
 // A sheet scores for each number on it, and for each bridge whose last digits match.
 import ./dice { Number }
 import ./line { Line, Step, are_side_by_side, square_count }
-import ./sheet { Sheet }
+import ./sheet { Sheet, could_become }
 
 // Two squares that are side by side on the grid, but don't follow each other on the line.
 pub data Bridge { earlier: Step, later: Step } where earlier < later
@@ -104,13 +104,51 @@ pub type BridgeState = open | matched | lost
 
 // A bridge is open for as long as some pair of numbers could still match across it.
 pub fn Bridge.state(self, sheet: Sheet) -> BridgeState {
+  claim (result == :matched) == (earned_by(self, sheet) > 0)
+
+  // It's lost exactly when it would earn nothing, whatever else was written.
+  claim (result == :lost) == not could_earn(self, sheet)
+
   if @is_matched(sheet) { return :matched }
   (lows, highs) = (possible_at(sheet, @earlier), possible_at(sheet, @later))
   can_match = lows.any(low => highs.any(high => low < high and last_digit(low) == last_digit(high)))
+  prove every low in lows {
+    every high in highs {
+      if low < high and low % 10 == high % 10 { could_earn(self, sheet) }
+    }
+  } by {
+    both_ends_can_be_written(self, sheet, low, high)
+  }
+
   if can_match { :open } else { :lost }
 }
 
+spec fn could_earn(bridge: Bridge, sheet: Sheet) -> Bool {
+  any other: Sheet { could_become(sheet, other) and earned_by(bridge, other) > 0 }
+}
+
+spec fn could_hold(sheet: Sheet, number: Number, step: Step) -> Bool {
+  sheet.numbers[step] == number or sheet.fits(number, step)
+}
+
+proof fn both_ends_can_be_written(bridge: Bridge, sheet: Sheet, low: Number, high: Number) {
+  require could_hold(sheet, low, bridge.earlier) and could_hold(sheet, high, bridge.later)
+  require low < high and low % 10 == high % 10
+  claim could_earn(bridge, sheet)
+
+  with_low = if sheet.fits(low, bridge.earlier) { sheet.after(low, bridge.earlier) } else { sheet }
+  with_both = if with_low.fits(high, bridge.later) {
+    with_low.after(high, bridge.later)
+  } else {
+    with_low
+  }
+
+  prove could_become(sheet, with_both) and earned_by(bridge, with_both) > 0
+}
+
 fn possible_at(sheet: Sheet, step: Step) -> List<Number> {
+  claim every number: Number { result.has(number) == could_hold(sheet, number, step) }
+
   if sheet.numbers[step] is some(number) { [number] } else { sheet.candidates(step) }
 }
 

@@ -99,6 +99,22 @@ pub spec fn could_be_filled(sheet: Sheet, step: Step) -> Bool {
   }
 }
 
+// Whether writing more numbers on a sheet, or none, could turn it into the other.
+pub spec fn could_become(sheet: Sheet, other: Sheet) -> Bool {
+  every step: Step {
+    sheet.numbers[step] is none or other.numbers[step] == sheet.numbers[step]
+  }
+}
+
+// That's just what writes can do: none of them leaves these sheets, and they can reach each one.
+pub proof fn writes_lead_there(sheet: Sheet, other: Sheet, number: Number, step: Step) {
+  require could_become(sheet, other)
+  claim if other.fits(number, step) { could_become(sheet, other.after(number, step)) }
+  claim if sheet.numbers[step] is none and other.numbers[step] == number {
+    sheet.fits(number, step) and could_become(sheet.after(number, step), other)
+  }
+}
+
 // Shading a square never turns out to have been a mistake.
 pub proof fn dead_squares_stay_dead(sheet: Sheet, dead: Step, number: Number, step: Step) {
   require sheet.is_dead(dead) and sheet.fits(number, step)
