@@ -37,6 +37,7 @@ The page opens on today's worm, and **New game** gives a random one, or any seed
 - The game is over exactly when there have been three misses, or no square can be filled.
 - A square is dead exactly when it's empty and no possible roll could fill it, and it then stays dead.
 - The bridges found for a line are the pairs that are side by side and don't follow each other, and none is listed twice. Side by side means sharing an edge.
+- The count of wasted squares is exact. However the sheet is filled, that many stay empty, and some way of filling it leaves no more.
 - A bridge is lost exactly when it would earn nothing, whatever else was written.
 - Every game, even one from a link, has its seed's line and that line's bridges. Its sheet starts blank and holds just what its moves wrote, and each of those moves kept the rules with its own turn's dice. None came after the end.
 - A game's score is 1 for each number, plus 2, 3 or 5 for each bridge whose last digits match, counted once. Writing a number always raises it.
@@ -47,7 +48,7 @@ The page opens on today's worm, and **New game** gives a random one, or any seed
 ## What's only tested
 
 - All that the page draws and does, including that it shades the dead squares and no others.
-- Wasted squares and the miss risk.
+- The miss risk.
 - Reading seeds, links and saved games, and play in two tabs at once.
 - That lines are twisty, that the dice fall in every way, and that the bird plays well.
 
