@@ -1,3 +1,5 @@
+import ./outlook { wasted_squares }
+import ./paper { Style, crossings, drawn_moves, drawn_seed, paper_after }
 import ./samples { fern_after, short_game }
 
 test "only a number that the dice offer can be written" {
@@ -31,4 +33,20 @@ test "a running score starts from nothing, stands still at a miss, and stays at 
   game = fern_after(short_game)
   expect List.filled_by(12, turns => game.score_after(turns).total())
     == [0, 1, 5, 6, 7, 8, 8, 8, 9, 10, 10, 10]
+}
+
+test "a drawn game agrees with one on paper, after every move" (luck: Int, style: Style) {
+  set_time_limit(120s)
+  var game = Game(drawn_seed(luck))
+  for move in drawn_moves(game.seed, style, luck) {
+    expect game.play(move)
+    paper = paper_after(game.moves)
+    expect game.sheet.numbers == paper.entries
+    expect game.score().total() == paper.score(game.line)
+    expect wasted_squares(game.sheet) == paper.wasted()
+    expect game.bridges.map(bridge => "{bridge.state(game.sheet).name}")
+      == crossings(game.line).map(((earlier, later)) => paper.bridge_state(earlier, later))
+  }
+
+  expect game.is_over()
 }
