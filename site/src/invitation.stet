@@ -10,7 +10,7 @@ pub fn Invitation.href(self) -> Href {
 
 // Someone who is asked for a seed may well paste a whole link, which as a seed has other dice.
 pub fn Invitation.read(typed: Str) -> Invitation? {
-  query = typed.trim().cut('?').1 else ""
+  query = typed.trim().cut('#').0.cut('?').1 else ""
   name = url.find_param(query, "seed") else return Invitation { seed: try Seed.read(typed) }
   Invitation { seed: try Seed.read(name), moves: url.find_param(query, "friend") }
 }
