@@ -20,7 +20,12 @@ pub type Seed { pub readonly name: Text }
 
 // Capitals and spacing don't count, so a seed can be read aloud to a friend.
 pub fn Seed.read(typed: Str) -> Seed? {
-  name = unicode.name_key(typed.replace("-", " ")).words().list().join("-")
+  var spaced = ""
+  for char in typed.chars {
+    spaced.push_char(if char == '-' or char.is_space() { ' ' } else { char })
+  }
+
+  name = unicode.name_key(spaced).words().list().join("-")
   if name.is_empty() { return none }
   Seed { name }
 }

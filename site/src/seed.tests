@@ -1,6 +1,12 @@
 expect Seed.read("  Mossy  TURNIP - 42 ")?.name == "mossy-turnip-42"
 expect Seed.read(each("", "  ", "- -")) is none
 
+// Text that's pasted often has no-break spaces, and a Japanese keyboard types wide ones.
+test "no kind of space counts" {
+  space = each("\t", "\u{a0}", "\u{202f}", "\u{3000}")
+  expect Seed.read("mossy{space}turnip {space}42")?.name == "mossy-turnip-42"
+}
+
 test "a seed's name reads back as the same seed" (typed: Text) {
   seed = Seed.read(typed) else return
   expect Seed.read(seed.name) == seed
