@@ -13,6 +13,9 @@ pub data Entrant { key player: Player, game: Game }
 
 // Only finished games are shared, so one that stops early is from a link that was cut short.
 pub fn friend_from(seed: Seed, moves: Str) -> Entrant? {
+  // Whatever a link says, the friend has played this seed, and to the end.
+  claim if result is some(friend) { friend.game.seed == seed and friend.game.is_over() }
+
   game = try transcript.read(seed, moves)
   if game.is_over() { Entrant { player: :friend, game } } else { none }
 }

@@ -18,6 +18,8 @@ fn Journal.entry_for(self, seed: Seed) -> Entry? {
 
 // A game whose transcript has been damaged starts again.
 pub fn Journal.game_for(self, seed: Seed) -> Game {
+  claim result.seed == seed
+
   transcript.read(seed, @entry_for(seed)?.moves else "") else Game(seed)
 }
 

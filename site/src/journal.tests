@@ -1,3 +1,4 @@
+import ./paper { drawn_moves, drawn_seed, paper_after }
 import ./samples { fern, fern_after, short_game }
 
 fn play_all(edit journal: Journal, moves: [Move]) {
@@ -26,4 +27,40 @@ test "if two tabs move on the same turn, only the first move counts" {
 test "a damaged game starts again" {
   journal = Journal { entries: [Entry { seed: "fern", moves: "11a" }] }
   expect journal.game_for(fern()) == Game(fern())
+}
+
+// With only three seeds, tries often share one.
+type Pick = Int where 0 <= it < 3
+data Try { seed: Pick, luck: Int, is_finished: Bool }
+type Tries = List<Try> where it.size <= 5
+
+test "each seed keeps its own latest try and its own best score" (tries: Tries) {
+  set_time_limit(120s)
+  var journal = Journal {}
+  var latest = List.filled(3, List<Move>())
+  var scores = List.filled(3, List<Int>())
+  for attempt in tries {
+    seed = drawn_seed(attempt.seed)
+    var moves = drawn_moves(seed, :careless, attempt.luck), seen = Game(seed)
+    if not attempt.is_finished { moves.truncate(moves.size - 1) }
+    journal.restart(seed)
+    for move in moves {
+      // The second is from another tab, which hasn't yet heard of the first.
+      journal.play(seen, move)
+      journal.play(seen, :miss)
+      expect seen.play(move)
+    }
+
+    if attempt.is_finished {
+      scores[attempt.seed].push(paper_after(moves).score(seed.line()))
+    }
+
+    latest[attempt.seed] = moves
+    for pick in 0..3 {
+      expect journal.game_for(drawn_seed(pick)).moves == latest[pick]
+      expect journal.entry_for(drawn_seed(pick))?.best == scores[pick].max()
+    }
+  }
+
+  expect journal.entries.size == Set.of(tries.map(attempt => attempt.seed)).size
 }

@@ -19,8 +19,12 @@ fn move_text(move: Move) -> Text {
 // The moves are played again by the rules, so a text that's damaged or made up gives none, unless
 // it's a game that could really have happened.
 pub fn read(seed: Seed, text: Str) -> Game? {
+  claim if result is some(game) { game.seed == seed }
+
   var game = Game(seed), rest = text.bytes
   while not rest.is_empty() {
+    invariant game.seed == seed
+
     (move, length) = try first_move(rest)
     if not game.play(move) { return none }
     rest = rest[length..]
