@@ -1,6 +1,6 @@
 // The early bird is a rival who plays the same dice. It never looks at a roll ahead of its turn.
 import ./dice { Roll, offers }
-import ./game { Game, Move, have_ended, is_written_by }
+import ./game { Game, Move, is_written_by }
 import ./line { all_steps }
 import ./outlook { Gap, gaps_of }
 import ./scoring { Bridge, score_of }
@@ -16,9 +16,7 @@ pub fn birds_game(seed: Seed) -> Game {
   claim is_played_turn_by_turn(result)
 
   var game = Game(seed)
-  while take_turn(edit game) {
-    invariant game.seed == seed and is_played_turn_by_turn(game)
-  }
+  while take_turn(edit game) {}
 
   game
 }
@@ -32,7 +30,6 @@ fn take_turn(edit game: Game) -> Bool {
   spec before = game
   move = best_move(game.sheet, game.bridges, game.roll())
   if not game.play(move) { return false }
-  prove identical(game.bridges, before.bridges) and identical(game.seed, before.seed)
   prove every turn in 0..=before.moves.size { identical(game.moves[..turn], before.moves[..turn]) }
   prove identical(game.moves[..before.moves.size], before.moves)
   prove every sheet: Sheet {
@@ -78,8 +75,6 @@ proof fn games_begin_alike(one: Game, other: Game, turns: Size) {
       prove one.moves[..last] == other.moves[..last]
       prove one.sheet_after(last) == other.sheet_after(last)
       prove one.bridges == other.bridges
-      prove (last == one.moves.size) == have_ended(one.moves[..last])
-      prove (last == other.moves.size) == have_ended(other.moves[..last])
       prove (last == one.moves.size) == (last == other.moves.size)
     }
   }

@@ -28,7 +28,7 @@ pub type Game {
   claim every turn in 0..@moves.size { not have_ended(@moves[..turn]) }
 
 // What these moves leave in a square that began empty.
-pub spec fn written_at(moves: [Move], step: Step) -> Number? {
+spec fn written_at(moves: [Move], step: Step) -> Number? {
   last = moves.last() else return none
   if last is :write(number, target) and target == step { return number }
   written_at(moves[..moves.size - 1], step)
@@ -57,7 +57,7 @@ spec fn keeps_the_rules(move: Move, roll: Roll, earlier: [Move]) -> Bool {
   }
 }
 
-pub spec fn have_ended(moves: [Move]) -> Bool {
+spec fn have_ended(moves: [Move]) -> Bool {
   moves.count(move => move is :miss) == 3 or every number: Number {
     every step: Step { not fits_after(moves, number, step) }
   }

@@ -53,13 +53,13 @@ pub fn bridges_of(line: Line) -> List<Bridge> {
 
   var bridges = List<Bridge>()
   for later, square in line.squares {
-    invariant bridges.size <= later * square_count
     invariant every sheet: Sheet {
       bridges.sum(it => earned_by(it, sheet))
         == range_list(0, later).sum(it => bonus_back_from(line, sheet, it))
     }
 
     for earlier in 0..later {
+      // This shows that the call returns, which a game's claims rely on.
       invariant bridges.size <= later * square_count + earlier
       invariant every sheet: Sheet {
         bridges.sum(it => earned_by(it, sheet))

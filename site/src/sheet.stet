@@ -106,7 +106,8 @@ pub spec fn could_become(sheet: Sheet, other: Sheet) -> Bool {
   }
 }
 
-// That's just what writes can do: none of them leaves these sheets, and they can reach each one.
+// That matches real play. A write leads only to such a sheet, and each number that one has can be
+// written, in any order.
 pub proof fn writes_lead_there(sheet: Sheet, other: Sheet, number: Number, step: Step) {
   require could_become(sheet, other)
   claim if other.fits(number, step) { could_become(sheet, other.after(number, step)) }

@@ -23,8 +23,6 @@ pub fn read(seed: Seed, text: Str) -> Game? {
 
   var game = Game(seed), rest = text.bytes
   while not rest.is_empty() {
-    invariant game.seed == seed
-
     (move, length) = try first_move(rest)
     if not game.play(move) { return none }
     rest = rest[length..]

@@ -55,17 +55,10 @@ spec fn rank_of(number: Number) -> Int {
   (number / 10 - 1) * 6 + number % 10 - 1
 }
 
-proof fn ranks_keep_the_order() {
-  claim every a: Number {
-    every b: Number { (a < b) == (rank_of(a) < rank_of(b)) }
-  }
-}
-
 proof fn floor_is_below_the_rest(sheet: Sheet, at: Int, step: Step) {
   require 0 <= at <= step
   claim if sheet.numbers[step] is some(number) { floor_at(sheet, at) <= rank_of(number) }
 
-  ranks_keep_the_order()
   if at > 0 { floor_is_below_the_rest(sheet, at - 1, step) }
 }
 
@@ -78,7 +71,6 @@ proof fn ceiling_splits_the_sheet(sheet: Sheet, at: Int) {
     }
   }
 
-  ranks_keep_the_order()
   if at < square_count { ceiling_splits_the_sheet(sheet, at + 1) }
 }
 
@@ -90,8 +82,6 @@ proof fn surplus_stays_empty(sheet: Sheet, other: Sheet, at: Int) {
   if at > 0 {
     surplus_stays_empty(sheet, other, at - 1)
     floor_is_below_the_rest(other, at - 1, at - 1)
-    prove empty_count(other.numbers[..at])
-      == empty_count(other.numbers[..at - 1]) + Int(other.numbers[at - 1] is none)
   }
 }
 
@@ -133,10 +123,7 @@ proof fn square_is_passed_over(sheet: Sheet, filled: Sheet, step: Step) {
   require sheet.numbers[step] is not none or next_rank(sheet, step) >= ceiling_at(sheet, step)
   claim is_filled_up_to(sheet, filled, step + 1)
 
-  ranks_keep_the_order()
   ceiling_splits_the_sheet(sheet, step + 1)
-  prove empty_count(filled.numbers[..step + 1])
-    == empty_count(filled.numbers[..step]) + Int(sheet.numbers[step] is none)
 }
 
 proof fn square_is_filled(sheet: Sheet, filled: Sheet, number: Number, step: Step) {
@@ -144,12 +131,7 @@ proof fn square_is_filled(sheet: Sheet, filled: Sheet, number: Number, step: Ste
   require rank_of(number) == next_rank(sheet, step) and rank_of(number) < ceiling_at(sheet, step)
   claim filled.fits(number, step) and is_filled_up_to(sheet, filled.after(number, step), step + 1)
 
-  ranks_keep_the_order()
   ceiling_splits_the_sheet(sheet, step)
-  prove filled.fits(number, step)
-  next = filled.after(number, step)
-  prove identical(next.numbers[..step + 1], filled.numbers[..step] + [some(number)])
-  prove empty_count(next.numbers[..step + 1]) == empty_count(filled.numbers[..step])
 }
 
 spec fn number_of(rank: Int) -> Number {
