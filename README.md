@@ -44,17 +44,26 @@ The page opens on today's worm, and **New game** gives a random one, or any seed
 - A rival's running score is the score of just the moves made so far. It starts at 0, and ends at their final score.
 - The early bird doesn't peek. On two seeds with one line and the same first rolls, it makes the same first moves, whatever is rolled later. It never gives up before its game is over.
 - Two games with one seed have the same roll on the same turn, however they've been played.
+- A friend's game is accepted only if it's a finished one, on the seed that it's read for.
+
+## Where the proofs stop
+
+- They're about the rules' answers. That the page asks the right question, and draws the answer, is only tested.
+- Wasted squares and lost bridges suppose that any roll could come. They take no account of a seed's real dice, or of the misses that are left.
+- A seed's line and dice are taken as given.
+- A game from a link is a legal one, but nothing shows who played it, or on which try.
+- A claim covers the calls that return. That the bird and the page never panic or hang is only tested.
 
 ## What's only tested
 
-- All that the page draws and does, including that it shades the dead squares and no others.
-- The miss risk.
-- Reading seeds, links and saved games, and play in two tabs at once.
-- That lines are twisty, that the dice fall in every way, and that the bird plays well.
+- All that the page draws and does. It's compared with a slow model of the rules, in paper.tests, through six whole games and at single turns of many more, all drawn at random. That covers which squares are shaded as dead, when a miss is offered, which bridges are faded, the scores, the miss risk and the pencil's preview.
+- Reading seeds, and that a link or a saved game comes back with the same moves.
+- Each seed's best score, the verdict on who won, and play in two tabs at once.
+- That lines are twisty, that the dice fall in every way, that a seed keeps both from one release to the next, and that the bird plays well.
 
 ## The code
 
-It's all in site/src, with each file's tests and styles beside it.
+It's all in site/src, with each file's tests and styles beside it. The one long proof, of the wasted squares, is in site/src/proofs.
 
 | Part | Files |
 |-|-|
