@@ -155,6 +155,7 @@ fn possible_at(sheet: Sheet, step: Step) -> List<Number> {
 pub fn score_of(sheet: Sheet, bridges: [Bridge]) -> Score {
   claim result.numbers == sheet.numbers.count(entry => entry is not none)
   claim result.bridges == bridges.sum(bridge => earned_by(bridge, sheet))
+  claim if sheet.numbers.all(entry => entry is none) { result == Score { numbers: 0, bridges: 0 } }
 
   matched = bridges.filter(bridge => bridge.is_matched(sheet))
   Score { numbers: sheet.written_count(), bridges: matched.sum(bridge => bridge.points()) }
