@@ -1,4 +1,6 @@
+import json
 import test_tabs { css, open_blank_tab, open_tab, role, wait }
+import ./journal { Entry }
 import ./playing { click_square, inked, play_moves }
 import ./samples { short_game }
 
@@ -46,6 +48,17 @@ test "trying again starts the same dice on a clean worm, and ends on the player'
   expect inked(tab) == "" and tab.is_visible("Roll 1")
   play_moves(tab, [:write(54, 0), :write(66, 1)])
   expect inked(tab) == "54 66"
+}
+
+// A tab that's frozen in the background doesn't hear what the others save.
+test "trying again in a tab that's out of date shows the newer try, and doesn't erase it" {
+  (moves, numbers) = each(("54a64h61d", "54 61 64"), ("53a66b", "53 66"))
+  tab = open_tab("/?seed=fern")
+  play_moves(tab, short_game)
+  newer = json.encode(Journal { entries: [Entry { seed: "fern", moves, best: 10 }] })
+  tab.store(:local, "wriggle-journal", newer, is_heard: false)
+  tab.click("Same dice again")
+  expect inked(tab) == numbers and tab.stored(:local, "wriggle-journal") == newer
 }
 
 test "with no seed, it's the player's own date that's played, and midnight doesn't interrupt" {
