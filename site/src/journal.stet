@@ -32,6 +32,10 @@ pub fn Journal.play(edit self, seen: Game, move: Move) {
 pub fn Journal.restart(edit self, seed: Seed) { @record(Game(seed)) }
 
 fn Journal.record(edit self, game: Game) {
+  // No save takes a move out of a game that's still being played.
+  proved require @game_for(game.seed).is_over()
+    or game.moves.starts_with(@game_for(game.seed).moves)
+
   var best = @entry_for(game.seed)?.best
   if game.is_over() { best = max(best else 0, game.score().total()) }
   @entries.retain(entry => entry.seed != game.seed.name)
