@@ -44,6 +44,7 @@ The page opens on today's worm, and **New game** gives a random one, or any seed
 - A rival's running score is the score of just the moves made so far. It starts at 0, and ends at their final score.
 - The early bird doesn't peek. On two seeds with one line and the same first rolls, it makes the same first moves, whatever is rolled later. It never gives up before its game is over.
 - Two games with one seed have the same roll on the same turn, however they've been played.
+- No save takes a move out of a game that's still being played, and a tab that shows an out-of-date game can't change the saved one.
 - A friend's game is accepted only if it's a finished one, on the seed that it's read for.
 
 ## Where the proofs stop
@@ -58,7 +59,7 @@ The page opens on today's worm, and **New game** gives a random one, or any seed
 
 - All that the page draws and does. It's compared with a slow model of the rules, in paper.tests, through six whole games and at single turns of many more, all drawn at random. That covers which squares are shaded as dead, when a miss is offered, which bridges are faded, the scores, the miss risk and the pencil's preview.
 - Reading seeds, and that a link or a saved game comes back with the same moves.
-- Each seed's best score, the verdict on who won, and play in two tabs at once.
+- Each seed's best score, the verdict on who won, and that two tabs keep up with each other.
 - That lines are twisty, that the dice fall in every way, that a seed keeps both from one release to the next, and that the bird plays well.
 
 ## The code

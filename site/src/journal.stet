@@ -23,13 +23,21 @@ pub fn Journal.game_for(self, seed: Seed) -> Game {
   transcript.read(seed, @entry_for(seed)?.moves else "") else Game(seed)
 }
 
-// Does nothing unless the game is still as the player saw it, since another tab may have moved.
+// These two do nothing unless the game is still as the player saw it, since another tab may have
+// moved.
 pub fn Journal.play(edit self, seen: Game, move: Move) {
+  claim if (old self).game_for(seen.seed) != seen { identical(self, old self) }
+
   var game = @game_for(seen.seed)
   if game == seen and game.play(move) { @record(game) }
 }
 
-pub fn Journal.restart(edit self, seed: Seed) { @record(Game(seed)) }
+pub fn Journal.restart(edit self, seen: Game) {
+  claim if (old self).game_for(seen.seed) != seen { identical(self, old self) }
+
+  game = @game_for(seen.seed)
+  if game == seen and game.is_over() { @record(Game(seen.seed)) }
+}
 
 fn Journal.record(edit self, game: Game) {
   // No save takes a move out of a game that's still being played.

@@ -10,7 +10,7 @@ test "only a finished game sets the best score, and a worse one leaves it" {
   play_all(edit journal, short_game[..9])
   expect journal.entries[0].best is none
   play_all(edit journal, short_game[9..])
-  journal.restart(fern())
+  journal.restart(fern_after(short_game))
   play_all(edit journal, [:write(54, 0), :write(66, 1)])
   expect journal.entries == [Entry { seed: "fern", moves: "54a66b", best: 10 }]
 }
@@ -38,12 +38,22 @@ test "each seed keeps its own latest try and its own best score" (tries: Tries) 
   set_time_limit(120s)
   var journal = Journal {}
   var latest = List.filled(3, List<Move>())
+  var unplayed = List.filled(3, List<Move>())
   var scores = List.filled(3, List<Int>())
   for attempt in tries {
     seed = drawn_seed(attempt.seed)
+
+    // A try can't be given up, so one that was left has to be finished first.
+    for move in unplayed[attempt.seed] {
+      journal.restart(journal.game_for(seed))
+      journal.play(journal.game_for(seed), move)
+      scores[attempt.seed].push(paper_after(latest[attempt.seed] + [move]).score(seed.line()))
+    }
+
     var moves = drawn_moves(seed, :careless, attempt.luck), seen = Game(seed)
-    if not attempt.is_finished { moves.truncate(moves.size - 1) }
-    journal.restart(seed)
+    unplayed[attempt.seed] = if attempt.is_finished { [] } else { [moves.remove(moves.size - 1)] }
+    last_try = journal.game_for(seed)
+    journal.restart(last_try)
     for move in moves {
       // The second is from another tab, which hasn't yet heard of the first.
       journal.play(seen, move)
@@ -51,6 +61,8 @@ test "each seed keeps its own latest try and its own best score" (tries: Tries) 
       expect seen.play(move)
     }
 
+    // A third tab still shows the last try's result.
+    if moves != last_try.moves { journal.restart(last_try) }
     if attempt.is_finished {
       scores[attempt.seed].push(paper_after(moves).score(seed.line()))
     }

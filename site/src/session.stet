@@ -78,6 +78,6 @@ pub fn play(move: Move) {
 }
 
 pub fn restart() {
-  current = @seed
-  @journal.change(it => it.restart(current))
+  seen = @game
+  @journal.change(it => it.restart(seen))
 }
