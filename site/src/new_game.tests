@@ -50,3 +50,20 @@ test "a friend's whole link can be pasted in place of the seed" {
   tab.click("Play this seed")
   expect tab.texts(css(".seed b")) == ["fern"] and tab.texts(css(".friend .points")) == ["0 of 2"]
 }
+
+test "a friend's whole message can be pasted too" {
+  tab = open_tab("/")
+  tab.click("New game")
+  tab.type(field, "Can you beat me? https://example.com/?seed=fern&friend=53a66b Good luck!")
+  tab.click("Play this seed")
+  expect tab.texts(css(".seed b")) == ["fern"] and tab.texts(css(".friend .points")) == ["0 of 2"]
+}
+
+// This is what the address bar has while today's worm is played.
+test "a link that has no seed isn't played as if it were one" {
+  tab = open_tab("/")
+  tab.click("New game")
+  tab.type(field, "https://example.com/wriggle/")
+  expect tab.is_disabled("Play this seed")
+  expect tab.is_visible("That link has no seed in it. Try opening it instead.")
+}
