@@ -16,3 +16,35 @@ test "any seed's link reads back" (name: Text, has_moves: Bool) {
   invitation = Invitation { seed, moves: if has_moves { "53a66b" } else { none } }
   expect Invitation.read("https://example.com/{invitation.href()}") == invitation
 }
+
+// What people write around a link.
+table Message | before: Str                 | after: Str {
+  plain       | "Try this "                 | ""
+  question    | "Can you beat me? "         | " Good luck!"
+  numbered    | "Worm #3: "                 | "\u{a0}#wriggle"
+  sentence    | "I played "                 | ". Your turn"
+  aside       | "A worm ("                  | "), for you"
+  bracketed   | "<"                         | ">"
+  quoted      | "“"                         | "”"
+  unspaced    | "Ready?"                    | "!"
+  two_links   | "https://example.com/ has " | " today"
+}
+
+test "what's written around a link doesn't change it" (name: Text, has_moves: Bool) {
+  message = each(Message.all)
+  seed = Seed.read("{name}{each("", ".", "!)")}") else return
+  invitation = Invitation { seed, moves: if has_moves { "53a66b" } else { none } }
+  expect Invitation.read("{message.before}https://example.com/{invitation.href()}{message.after}")
+    == invitation
+}
+
+test "a link that has no seed gives no game" (path: Text, message: Message) {
+  link = "https://example.com/{path.percent_encode()}{each("", "?from=chat", "#?seed=newt")}"
+  expect Invitation.read(link) is none
+  expect Invitation.read("{message.before}{link}{message.after}") is none
+}
+
+test "words that have no link are all the seed" (message: Message, word: u16) {
+  typed = "{message.before.replace("https://", "")}{word}{message.after}"
+  expect Invitation.read(typed) == Seed.read(typed).map(seed => Invitation { seed })
+}
