@@ -1,16 +1,42 @@
 // What a link holds: a seed, and perhaps the transcript of the game that its sender played.
+import unicode
 import url
 import ./seed { Seed }
+
+// What may follow a link in a sentence. An invitation's link never ends in one of these.
+const closing_marks = ".,;:!?)]>\"'”’»…。！？」）"
 
 pub data Invitation { seed: Seed, moves: Text? = none }
 
 pub fn Invitation.href(self) -> Href {
-  if @moves is some(moves) { "?seed={@seed.name}&friend={moves}" } else { "?seed={@seed.name}" }
+  if @moves is some(moves) { return "?seed={@seed.name}&friend={moves}" }
+
+  // A last dot would be taken for the end of a sentence, and a last dash doesn't count in a seed.
+  if @seed.name.ends_with(".") { "?seed={@seed.name}-" } else { "?seed={@seed.name}" }
 }
 
-// Someone who is asked for a seed may well paste a whole link, which as a seed has other dice.
+// Someone who is asked for a seed may well paste a link, or the whole message that it came in.
+// Neither is ever read as a seed, which would have other dice.
 pub fn Invitation.read(typed: Str) -> Invitation? {
-  query = typed.trim().cut('#').0.cut('?').1 else ""
-  name = url.find_param(query, "seed") else return Invitation { seed: try Seed.read(typed) }
-  Invitation { seed: try Seed.read(name), moves: url.find_param(query, "friend") }
+  words = unicode.words(typed)
+  is_bare_link = words is [only] and only.starts_with("http")
+  for word in words {
+    query = query_of(if is_bare_link { word } else { without_closing_marks(word) })
+    name = url.find_param(query, "seed") else continue
+    return Invitation { seed: try Seed.read(name), moves: url.find_param(query, "friend") }
+  }
+
+  if has_link(typed) { none } else { Invitation { seed: try Seed.read(typed) } }
+}
+
+pub fn has_link(typed: Str) -> Bool { typed.contains("://") }
+
+fn without_closing_marks(word: Str) -> Str {
+  unicode.split_suffix_where(word, char => closing_marks.contains("{char}")).0
+}
+
+// What comes before the link in its word may have a question mark of its own.
+fn query_of(word: Str) -> Str {
+  link = word.cut_text("://").1 else word
+  link.cut('#').0.cut('?').1 else ""
 }

@@ -7,6 +7,11 @@ test "a pasted link gives the same dice and the same friend as opening it would"
     == Invitation { seed: fern(), moves: "53a66b" }
 }
 
+test "a link that's pasted alone keeps its last mark, as it would if it were opened" {
+  name = each("etc.", "go!")
+  expect Invitation.read(" https://example.com/?seed={name} ")?.seed.name == name
+}
+
 test "a seed that isn't a link may have a hash in it" {
   expect Invitation.read("worm #1")?.seed.name == "worm-#1"
 }

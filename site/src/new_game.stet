@@ -1,5 +1,5 @@
 import router
-import ./invitation { Invitation }
+import ./invitation { Invitation, has_link }
 import ./popup { Popup }
 import ./seed { Seed }
 import ./session
@@ -7,14 +7,16 @@ import ./session
 pub view NewGame(on.close) {
   var typed = ""
 
+  live invitation = Invitation.read(@typed)
+
   fn start(seed: Seed) {
     session.open(seed)
     on.close()
   }
 
   fn start_typed() {
-    invitation = Invitation.read(@typed) else return
-    router.push(invitation.href())
+    chosen = @invitation else return
+    router.push(chosen.href())
     on.close()
   }
 
@@ -29,7 +31,12 @@ pub view NewGame(on.close) {
         "Or a seed of your own, or a friend's"
         <input placeholder="mossy-turnip-421" autocapitalize="none" value={edit @typed}/>
       </label>
-      <button disabled={Invitation.read(@typed) is none}>"Play this seed"</button>
+      if @invitation is none and has_link(@typed) {
+        <p class="alert warning" role="alert">
+          "That link has no seed in it. Try opening it instead."
+        </p>
+      }
+      <button disabled={@invitation is none}>"Play this seed"</button>
     </form>
   </Popup>
 }
