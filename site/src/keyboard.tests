@@ -42,3 +42,11 @@ test "keys in a dialog don't reach the game" {
   press_all(tab, "m escape")
   expect tab.is_visible("Roll 6")
 }
+
+// The second roll offers 46, 64 and 66, and 46 has no place.
+test "a number that's typed after one that was refused is the one that's picked" {
+  tab = open_tab("/?seed=fern")
+  play_moves(tab, short_game[..1])
+  press_all(tab, "4 6 6 4")
+  expect tab.texts(css("[aria-pressed=true]")) == ["64"]
+}
