@@ -1,6 +1,7 @@
 import test_tabs { BrowserTab, css, open_tab }
+import ./paper { paper_after }
 import ./playing { inked, play_moves, steps_marked }
-import ./samples { short_game }
+import ./samples { fern, short_game }
 
 with test_tabs
 
@@ -49,4 +50,22 @@ test "a number that's typed after one that was refused is the one that's picked"
   play_moves(tab, short_game[..1])
   press_all(tab, "4 6 6 4")
   expect tab.texts(css("[aria-pressed=true]")) == ["64"]
+}
+
+type Digit = Int where 0 <= it <= 9
+type Typing = List<(Digit, Digit)> where it.size <= 8
+
+test "the pencil has the last number typed that could be written" (typing: Typing, turn: Digit) {
+  set_time_limit(120s)
+  earlier = short_game[..turn % 3]
+  writable =
+    paper_after(earlier).choices(fern().roll(earlier.size)).map(((number, _)) => "{number}")
+  tab = open_tab("/?seed=fern")
+  play_moves(tab, earlier)
+  var picked = List<Text>()
+  for (tens, units) in typing {
+    press_all(tab, "{tens} {units}")
+    if writable.has("{tens}{units}") { picked = ["{tens}{units}"] }
+    expect tab.texts(css("[aria-pressed=true]")) == picked
+  }
 }
