@@ -74,4 +74,4 @@ It's all in site/src, with each file's tests and styles beside it. The one long 
 | The page's state | session, keyboard |
 | The views | app, and the rest |
 
-The page uses Stet's look, icons, dialog, toasts, tabs, shortcuts and data table. It leaves out list_keys, which moves along one axis where the board has two, and tooltips, since the advice under the dice works by touch too. Help describes the keys in a sentence, because the shortcuts' own sheet would list each of this roll's numbers.
+The page uses Stet's look, icons, dialog, toasts, tabs, shortcuts and data table. It leaves out list_keys, which moves along one axis where the board has two, and tooltips, since the advice under the dice works by touch too. Help describes the keys in a sentence, because the shortcuts' own sheet would list every pair of digits.

@@ -1,15 +1,16 @@
 // Playing by keys: type a number, steer the pencil with the arrows, and press Enter.
 import browser
 import widgets/shortcuts { Command }
-import ./dice { Number }
 import ./line { Step }
 import ./session
 
-type Key = number(Number) | steer(down: Int, across: Int) | miss | rub_out
+type Key = number(Int) | steer(down: Int, across: Int) | miss | rub_out
 
 var listener = shortcuts.Listener()
 
-const fixed_commands: List<Command<Key>> = [
+// Any two digits are a command, even if they weren't rolled. Otherwise the second would be left
+// over, and taken for the start of the next number.
+const commands: List<Command<Key>> = List.filled_by(100, number => number_command(number)) + [
   Command { id: :steer(-1, 0), label: "Up", keys: "up" },
   Command { id: :steer(1, 0), label: "Down", keys: "down" },
   Command { id: :steer(0, -1), label: "Left", keys: "left" },
@@ -19,15 +20,14 @@ const fixed_commands: List<Command<Key>> = [
 ]
 
 live placeable = session.game.roll().numbers().filter(it => session.game.sheet.has_place_for(it))
-live commands = @placeable.map(number_command) + fixed_commands
 
-fn number_command(number: Number) -> Command<Key> {
+fn number_command(number: Int) -> Command<Key> {
   Command { id: :number(number), label: "Pick {number}", keys: "{number / 10} {number % 10}" }
 }
 
 pub fn press(event: KeyEvent) {
   if session.game.is_over() { return }
-  key = @listener.press(event, @commands) else return
+  key = @listener.press(event, commands) else return
   match key {
     :number(number) => pick_number(number)
     :steer(down, across) => steer(down, across)
@@ -36,7 +36,8 @@ pub fn press(event: KeyEvent) {
   }
 }
 
-fn pick_number(number: Number) {
+fn pick_number(typed: Int) {
+  number = @placeable.first_where(it => it == typed) else return
   session.pick_number(number)
   if session.pencil.step is some(step) { aim_at(step) }
 }

@@ -1,4 +1,5 @@
-import test_tabs { BrowserTab, css, open_tab }
+import random
+import test_tabs { BrowserTab, css, open_tab, wait }
 import ./paper { paper_after }
 import ./playing { inked, play_moves, steps_marked }
 import ./samples { fern, short_game }
@@ -52,20 +53,27 @@ test "a number that's typed after one that was refused is the one that's picked"
   expect tab.texts(css("[aria-pressed=true]")) == ["64"]
 }
 
-type Digit = Int where 0 <= it <= 9
-type Typing = List<(Digit, Digit)> where it.size <= 8
-
-test "the pencil has the last number typed that could be written" (typing: Typing, turn: Digit) {
+test "the pencil has the last number typed that could be written" {
   set_time_limit(120s)
-  earlier = short_game[..turn % 3]
-  writable =
-    paper_after(earlier).choices(fern().roll(earlier.size)).map(((number, _)) => "{number}")
+  earlier = short_game[..each(0..3)]
+  choices = paper_after(earlier).choices(fern().roll(earlier.size))
   tab = open_tab("/?seed=fern")
   play_moves(tab, earlier)
-  var picked = List<Text>()
-  for (tens, units) in typing {
-    press_all(tab, "{tens} {units}")
-    if writable.has("{tens}{units}") { picked = ["{tens}{units}"] }
+  var rng = random.new(earlier.size), picked = List<Text>()
+  for _ in 0..200 {
+    typed = rng.below(100)
+    press_all(tab, "{typed / 10} {typed % 10}")
+    if choices.any(((number, _)) => number == typed) { picked = ["{typed}"] }
     expect tab.texts(css("[aria-pressed=true]")) == picked
   }
+}
+
+test "a stray digit doesn't swallow the next key, and is forgotten after it or after a pause" {
+  tab = open_tab("/?seed=fern")
+  press_all(tab, "1 down 4 5")
+  expect tab.is_visible("Write 45")
+  tab.press("3")
+  wait(2s)
+  press_all(tab, "5 4")
+  expect tab.is_visible("Write 54")
 }
