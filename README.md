@@ -15,17 +15,23 @@ Pick a number and a square to pencil it in, and the page says what it would scor
 
 The page opens on today's worm, and **New game** gives a random one, or any seed that you type. You can paste a friend's link there too, alone or in their message. You race the early bird, a computer player that has the same dice. **Share** makes a link to your seed. Once you've finished, the link has your game too, for a friend to race. Games are kept in your browser, under **My games**.
 
-## The rules
+## Open questions for the owner
 
-**An open question for the owner:** may a number be written twice? The brief says both that numbers "must rise" and that they "never decrease". Here they rise strictly, which satisfies both. If repeats were allowed, a gap could always take its neighbor's number, and no square would ever be dead.
+- **May a number be written twice?** The brief says both that numbers "must rise" and that they "never decrease". Here they rise strictly, which satisfies both. If repeats were allowed, a gap could always take its neighbor's number, and no square would ever be dead.
+- **Should a seed's best game be kept?** **Same dice again** replaces the finished game without asking, and keeps only the best score. So that game can no longer be seen or shared. The journal could keep its moves too.
+- **Should a challenge say which try it was?** Someone who replays a seed knows its dice, and their link looks like a first try. A link could carry the count, though it could still be forged.
+- **Should seeds that sound or look alike be one seed?** "mossyturnip" isn't "mossy turnip". A curly apostrophe, a long dash or an invisible character also gives other dice. Merging them would change the dice of some seeds that are already shared or saved.
+
+## The rules
 
 - Any two of the three dice make a number, in either order.
 - If any of them fits anywhere, you have to write one. Otherwise the roll is a miss.
 - The third miss ends the game. It also ends when no square can be filled, since only misses could follow.
 - A square is dead when no roll could fill it. Squares that compete for too few numbers stay unshaded while each could still be filled, and the surplus is called *wasted*.
 - Each number scores 1. A *bridge* joins two squares that are side by side, but don't follow each other on the line. If their last digits match, it scores 2 when they're 3 or 5 steps apart, 3 when they're 7 to 11, and 5 when they're 13 or more.
-- There's no undo, since writing a number reveals the next roll. A finished seed can be played again, and a link doesn't say which try it came from.
-- Today's seed is the date on your own device. Capitals and spacing in a seed don't count.
+- There's no undo, since writing a number reveals the next roll. A finished seed can be played again.
+- Today's seed is the date on your own device. A reload after midnight opens the new day's worm, and the old game is under **My games**.
+- Capitals in a seed don't count, and any run of spaces or hyphens between its words counts as one hyphen.
 - A friend's game is only in their link, so open that again to go on racing it.
 
 ## What's proved
@@ -44,8 +50,8 @@ The page opens on today's worm, and **New game** gives a random one, or any seed
 - A rival's running score is the score of just the moves made so far. It starts at 0, and ends at their final score.
 - The early bird doesn't peek. On two seeds with one line and the same first rolls, it makes the same first moves, whatever is rolled later. It never gives up before its game is over.
 - Two games with one seed have the same roll on the same turn, however they've been played.
-- No save takes a move out of a game that's still being played, and a tab that shows an out-of-date game can't change the saved one.
 - A friend's game is accepted only if it's a finished one, on the seed that it's read for.
+- An unfinished game is only ever saved over by one that has all of its moves. A tab that shows an out-of-date game can't change the saved one.
 
 ## Where the proofs stop
 
@@ -58,7 +64,8 @@ The page opens on today's worm, and **New game** gives a random one, or any seed
 ## What's only tested
 
 - All that the page draws and does. It's compared with a slow model of the rules, in paper.tests, through six whole games and at single turns of many more, all drawn at random. That covers which squares are shaded as dead, when a miss is offered, which bridges are faded, the scores, the miss risk and the pencil's preview.
-- Reading seeds, and that a link or a saved game comes back with the same moves.
+- Reading seeds, pasted links and typed numbers.
+- That a link or a saved game comes back with the same moves, and that saving one seed leaves the others alone.
 - Each seed's best score, the verdict on who won, and that two tabs keep up with each other.
 - That lines are twisty, that the dice fall in every way, that a seed keeps both from one release to the next, and that the bird plays well.
 

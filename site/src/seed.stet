@@ -18,7 +18,8 @@ const nouns: List<Text> = [
 
 pub type Seed { pub readonly name: Text }
 
-// Capitals and spacing don't count, so a seed can be read aloud to a friend.
+// Capitals don't count, and nor does what kind of gap is between two words, so a seed can be read
+// aloud to a friend.
 pub fn Seed.read(typed: Str) -> Seed? {
   var spaced = ""
   for char in typed.chars {
