@@ -15,24 +15,31 @@ Pick a number and a square to pencil it in, and the page says what it would scor
 
 The page opens on today's worm, and **New game** gives a random one, or any seed that you type. You can paste a friend's link there too, alone or in their message. You race the early bird, a computer player that has the same dice. **Share** makes a link to your seed. Once you've finished, the link has your game too, for a friend to race. Games are kept in your browser, under **My games**.
 
-## Open questions for the owner
-
-- **May a number be written twice?** The brief says both that numbers "must rise" and that they "never decrease". Here they rise strictly, which satisfies both. If repeats were allowed, a gap could always take its neighbor's number, and no square would ever be dead.
-- **Should a seed's best game be kept?** **Same dice again** replaces the finished game without asking, and keeps only the best score. So that game can no longer be seen or shared. The journal could keep its moves too.
-- **Should a challenge say which try it was?** Someone who replays a seed knows its dice, and their link looks like a first try. A link could carry the count, though it could still be forged.
-- **Should seeds that sound or look alike be one seed?** "mossyturnip" isn't "mossy turnip". A curly apostrophe, a long dash or an invisible character also gives other dice. Merging them would change the dice of some seeds that are already shared or saved.
-
 ## The rules
 
 - Any two of the three dice make a number, in either order.
+- Numbers rise strictly along the line, so none is written twice.
 - If any of them fits anywhere, you have to write one. Otherwise the roll is a miss.
 - The third miss ends the game. It also ends when no square can be filled, since only misses could follow.
 - A square is dead when no roll could fill it. Squares that compete for too few numbers stay unshaded while each could still be filled, and the surplus is called *wasted*.
 - Each number scores 1. A *bridge* joins two squares that are side by side, but don't follow each other on the line. If their last digits match, it scores 2 when they're 3 or 5 steps apart, 3 when they're 7 to 11, and 5 when they're 13 or more.
 - There's no undo, since writing a number reveals the next roll. A finished seed can be played again.
 - Today's seed is the date on your own device. A reload after midnight opens the new day's worm, and the old game is under **My games**.
-- Capitals in a seed don't count, and any run of spaces or hyphens between its words counts as one hyphen.
+- Capitals in a seed don't count, and any run of spaces or hyphens between its words counts as one hyphen. Seeds that only sound or look alike, such as "mossyturnip" and "mossy turnip", have different dice.
 - A friend's game is only in their link, so open that again to go on racing it.
+
+### Best games
+
+- A seed's best game is the finished one with the highest score. On a tie, the earlier one stays. Playing the seed again, in any tab, never loses it or lowers the best score.
+- **My games** shows its worm and its score, and makes a challenge link for it, even while a later try is half played. Looking and sharing save nothing. The result screen shows and shares the game just finished.
+- In a save from before best games were kept, a finished game that has the seed's best score is its best game. If that game is gone, the score stays, with no worm, until a finished game equals or beats it.
+
+### First tries and replays
+
+- The first game begun on a seed, going by this browser's saves, is a first try. Every later one is a replay, and is never called a first try. Reloading, or coming back to an unfinished game, doesn't make a new try.
+- The result, the best game and the share dialog say which it was. A challenge link carries it, opened or pasted, and the friend's page shows it during the race and with the verdict.
+- Games and links from before tries were marked say neither, and **Same dice again** after such a game begins a replay. A link whose mark is missing or damaged says neither, and its game is still raced.
+- Scores and verdicts are the same for both. A link can be forged, mark and all.
 
 ## What's proved
 
