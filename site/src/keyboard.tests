@@ -1,5 +1,6 @@
 import random
 import test_tabs { BrowserTab, css, open_tab, wait }
+import ./game { Move }
 import ./paper { paper_after }
 import ./playing { inked, play_moves, steps_marked }
 import ./samples { fern, short_game }
@@ -76,4 +77,23 @@ test "a stray digit doesn't swallow the next key, and is forgotten after it or a
   wait(2s)
   press_all(tab, "5 4")
   expect tab.is_visible("Write 54")
+}
+
+fn hold(tab: BrowserTab, key: Str) {
+  tab.key_down(key)
+  for _ in 0..10 { tab.key_repeat(key) }
+
+  tab.key_up(key)
+}
+
+// After these, the next three rolls all miss.
+const cornered: List<Move> = [:write(43, 0), :write(46, 24)]
+
+test "holding M takes one miss, and each new press takes another" {
+  tab = open_tab("/?seed=fern")
+  play_moves(tab, cornered)
+  hold(tab, "m")
+  expect tab.count(css(".miss.taken")) == 1 and tab.is_visible("Roll 4")
+  press_all(tab, "m m")
+  expect tab.texts(css(".ending h2, .total")) == ["That's three misses", "2 points"]
 }
