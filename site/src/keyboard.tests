@@ -1,8 +1,7 @@
 import random
 import test_tabs { BrowserTab, css, open_tab, wait }
-import ./game { Move }
 import ./paper { paper_after }
-import ./playing { inked, play_moves, steps_marked }
+import ./playing { click_square, inked, open_saved, play_moves, save_of, steps_marked }
 import ./samples { fern, short_game }
 
 with test_tabs
@@ -86,14 +85,35 @@ fn hold(tab: BrowserTab, key: Str) {
   tab.key_up(key)
 }
 
-// After these, the next three rolls all miss.
-const cornered: List<Move> = [:write(43, 0), :write(46, 24)]
-
+// After 43 and 46, the next three rolls all miss.
 test "holding M takes one miss, and each new press takes another" {
   tab = open_tab("/?seed=fern")
-  play_moves(tab, cornered)
+  play_moves(tab, [:write(43, 0), :write(46, 24)])
   hold(tab, "m")
   expect tab.count(css(".miss.taken")) == 1 and tab.is_visible("Roll 4")
   press_all(tab, "m m")
   expect tab.texts(css(".ending h2, .total")) == ["That's three misses", "2 points"]
+}
+
+// Misses come next in both games: at once, or as soon as 46 is written in the last square.
+test "a key that's held makes just the moves that a short press would, wherever the focus is" {
+  set_time_limit(120s)
+  (moves, focus) = each(("43a46y", ".go"), ("43a", ".go"), ("43a", "#square-24"))
+  key = each("m", "enter", "space")
+  saves = [false, true].map(is_held => {
+    tab = open_saved("fern", save_of("fern", moves), browser: "{is_held}")
+    press_all(tab, "4 6")
+    if focus == ".go" { click_square(tab, 24) }
+    tab.focus(css(focus))
+    if is_held { hold(tab, key) } else { tab.press(key) }
+    tab.stored(:local, "wriggle-journal")
+  })
+
+  expect saves[1] == saves[0]
+}
+
+test "an arrow that's held goes on steering" {
+  tab = open_tab("/?seed=fern")
+  hold(tab, "left")
+  expect steps_marked(tab, "picked") == [14]
 }

@@ -1,7 +1,22 @@
 // Steps that the page tests share.
-import test_tabs { BrowserTab, css }
+import json
+import test_tabs { BrowserTab, css, open_blank_tab }
 import ./game { Move }
+import ./journal { Entry, Journal }
 import ./line { Step, all_steps }
+
+// Opens a seed in a browser that already has this text as its saved games.
+pub fn open_saved(seed: Str, saved: Str, browser: Str = "tab") -> BrowserTab {
+  tab = open_blank_tab(browser: browser)
+  tab.store(:local, "wriggle-journal", saved)
+  tab.visit("/?seed={seed}")
+  tab
+}
+
+// The saved games of someone who has made these moves on one seed.
+pub fn save_of(seed: Str, moves: Str) -> Text {
+  json.encode(Journal { entries: [Entry { seed, moves }] })
+}
 
 pub fn click_square(tab: BrowserTab, step: Step) { tab.click(css("#square-{step}")) }
 
