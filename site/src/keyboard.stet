@@ -31,7 +31,8 @@ pub fn press(event: KeyEvent) {
   match key {
     :number(number) => pick_number(number)
     :steer(down, across) => steer(down, across)
-    :miss => session.play(:miss)
+    // A key that's held would go on to take misses that nobody had seen.
+    :miss => if not event.repeat { session.play(:miss) }
     :rub_out => session.rub_out()
   }
 }
