@@ -78,3 +78,11 @@ test "a bridge lights up under the pencil, and goes out if the pencil moves" {
   click_square(tab, 8)
   expect tab.count(css(".bridge.matched")) == 0
 }
+
+test "a square that takes just one number says so, inside its own outline" {
+  tab = open_tab("/?seed=fern")
+  tab.resize(375, 667)
+  play_moves(tab, [:write(53, 18), :write(64, 22), :write(14, 1), :write(66, 24)])
+  expect tab.texts(css("#square-23")) == ["only 65"]
+  expect not tab.overflows_horizontally(css(".spot"))
+}
