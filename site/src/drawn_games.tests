@@ -48,6 +48,7 @@ test "the page agrees at any turn of a saved game" (luck: Int, style: Style, bac
 fn play_checked_turn(tab: BrowserTab, seed: Seed, earlier: [Move], move: Move) {
   (paper, line, birds_moves) = (paper_after(earlier), seed.line(), birds_game(seed).moves)
   expect_board(tab, paper, line)
+  if not earlier.is_empty() { expect_hints(tab, paper) }
   expect_tray(tab, paper, seed.roll(earlier.size))
   expect_race(tab, [paper, paper_after(birds_moves[..min(earlier.size, birds_moves.size)])], line)
   expect_risk(tab, paper)
@@ -90,6 +91,15 @@ fn expect_board(tab: BrowserTab, paper: Paper, line: Line) {
   expect steps.map(step => tab.texts(css("#square-{step} .inked")).join(""))
     == paper.entries.map(entry => entry.map(number => "{number}") else "")
   expect_bridges(tab, paper, line)
+}
+
+// A bare number is one that's written. An empty square says what it could take.
+fn expect_hints(tab: BrowserTab, paper: Paper) {
+  expect tab.texts(css(".square")) == steps.map(step => match paper.could_hold(step) {
+    [] => ""
+    [number] => if paper.entries[step] == number { "{number}" } else { "only {number}" }
+    [lowest, .., highest] => "{lowest}–{highest}"
+  })
 }
 
 fn expect_bridges(tab: BrowserTab, paper: Paper, line: Line) {
