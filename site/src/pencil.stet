@@ -38,11 +38,11 @@ pub fn Pencil.bonus_at(self, game: Game, step: Step) -> Int {
   score_of(game.sheet.after(number, step), game.bridges).bridges - game.score().bridges
 }
 
-// The numbers that a square can take, such as "23–41". It's empty if there are none.
+// The numbers that a square can take, such as "23–41" or "only 65". It's empty if there are none.
 pub fn range_text(sheet: Sheet, step: Step) -> Text {
   match sheet.candidates(step) {
     [] => ""
-    [only] => "{only}"
+    [only] => "only {only}"
     [lowest, .., highest] => "{lowest}–{highest}"
   }
 }

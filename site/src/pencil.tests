@@ -29,7 +29,7 @@ test "the advice says why a square won't do" {
   expect Pencil { step: 12 }.advice(game) == "That square is dead. No roll could ever fill it."
   expect Pencil { number: 63, step: 1 }.advice(game)
     == "63 can't go there. That square takes 55–56."
-  expect Pencil { step: 8 }.advice(game) == "That square takes 65."
+  expect Pencil { step: 8 }.advice(game) == "That square takes only 65."
 }
 
 test "the advice warns of the last miss" {

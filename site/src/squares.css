@@ -28,6 +28,9 @@
   transition: background-color 0.15s, box-shadow 0.15s, scale 0.15s;
 }
 
+/* Each word gets a line. A range mustn't wrap, since it would break at its dash. */
+.two-words { white-space: normal; word-spacing: 10cqw; text-align: center; }
+
 .tight .spot { border: 0.4cqw dashed #7a1f3899; }
 .roomy .spot { background: white; box-shadow: 0 0 0 0.4cqw var(--gold), 0 0 2.2cqw 0.5cqw #fff3c4; }
 

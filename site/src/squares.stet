@@ -33,9 +33,8 @@ pub view Squares(game: Game, pencil: Pencil, on.pick: Step) {
           {number}
         </span>
       } else {
-        <span class="spot">
-          if not game.is_over() { {hint(game.sheet, step)} }
-        </span>
+        text: Text = if game.is_over() { "" } else { hint(game.sheet, step) }
+        <span class="spot" class.two-words={text.has(' ')}>{text}</span>
       }
       if bonus > 0 { <span class="bonus">"+{bonus}"</span> }
     </button>

@@ -55,7 +55,8 @@ test "each square and bridge shows what it has, or can still get" {
   tab = open_tab("/?seed=fern")
   play_moves(tab, short_game[..5])
   shown = tab.texts(css(".square"))
-  expect shown[..11] == ["54", "55–56", "55–56", "61", "62", "63", "", "64", "65", "66", ""]
+  expect shown[..11]
+    == ["54", "55–56", "55–56", "61", "only 62", "63", "", "64", "only 65", "66", ""]
   expect steps_marked(tab, "dead") == all_steps().filter(step => step == 6 or step >= 10)
   expect tab.texts(css(".bridge.matched")) == ["3"] and tab.count(css(".bridge.lost")) == 15
 }
