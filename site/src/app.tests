@@ -1,4 +1,5 @@
 import test_tabs { css, open_tab }
+import ./playing { play_moves }
 
 with test_tabs
 
@@ -29,6 +30,14 @@ test "on a phone, the board and the whole turn fit without scrolling" {
   expect not tab.overflows_horizontally(css("html"))
   button = tab.bounding_box("Write")
   expect button.y + button.height <= 667.0
+}
+
+test "on a phone, the score and the misses are in view during play" {
+  tab = open_tab("/?seed=fern")
+  tab.resize(375, 667)
+  play_moves(tab, [:write(53, 18), :write(64, 22), :write(14, 1), :write(66, 24)])
+  expect tab.texts(css("#score")) == ["9"]
+  for box in tab.bounding_boxes(css("#score, .misses")) { expect box.y + box.height <= 667.0 }
 }
 
 test "nothing that's done at random breaks the page" {
