@@ -1,5 +1,6 @@
-import test_tabs { css, open_tab }
-import ./playing { play_moves }
+import test_tabs { BrowserTab, css, open_tab }
+import ./paper { drawn_moves, drawn_seed }
+import ./playing { click_square, is_in_view, play_moves }
 
 with test_tabs
 
@@ -38,6 +39,30 @@ test "on a phone, the score and the misses are in view during play" {
   play_moves(tab, [:write(53, 18), :write(64, 22), :write(14, 1), :write(66, 24)])
   expect tab.texts(css("#score")) == ["9"]
   for box in tab.bounding_boxes(css("#score, .misses")) { expect box.y + box.height <= 667.0 }
+}
+
+fn expect_turn_in_view(tab: BrowserTab, width: Int, height: Int) {
+  for part in ["header", ".board", ".dice", ".offers", ".go", "#score", ".misses"] {
+    expect is_in_view(tab, part, width, height)
+  }
+}
+
+test "on a phone, all that a turn needs stays in view through a drawn game" {
+  set_time_limit(120s)
+  (width, height) = each((375, 667), (360, 740), (414, 736))
+  seed = drawn_seed(width)
+  tab = open_tab("/?seed={seed.name}")
+  tab.resize(width, height)
+  for move in drawn_moves(seed, :careless, width) {
+    if move is :write(number, step) {
+      click_square(tab, step)
+      expect_turn_in_view(tab, width, height)
+      tab.click(css(".offer", text: "{number}"))
+    }
+
+    expect_turn_in_view(tab, width, height)
+    tab.click(css(".go"))
+  }
 }
 
 test "nothing that's done at random breaks the page" {

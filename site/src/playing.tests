@@ -39,3 +39,10 @@ pub fn inked(tab: BrowserTab) -> Text { tab.texts(css(".inked")).join(" ") }
 pub fn steps_marked(tab: BrowserTab, class: Str) -> List<Step> {
   all_steps().filter(step => tab.count(css("#square-{step}.{class}")) == 1)
 }
+
+// Whether all that match the selector lie wholly inside a window of this size.
+pub fn is_in_view(tab: BrowserTab, selector: Str, width: Int, height: Int) -> Bool {
+  tab.bounding_boxes(css(selector)).all(box => {
+    0.0 <= box.x <= F64(width) - box.width and 0.0 <= box.y <= F64(height) - box.height
+  })
+}
