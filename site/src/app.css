@@ -15,8 +15,12 @@ main {
 .seed b { color: var(--paper); user-select: all; }
 
 @media (max-width: 52rem) {
-  main { grid-template-columns: minmax(0, clamp(20rem, 100dvh - 20rem, 36rem)); gap: 0.6rem; padding: 0.4rem 0.5rem 1rem; }
+  main { grid-template-columns: minmax(0, clamp(20rem, 100dvh - 20.75rem, 36rem)); gap: 0.6rem; padding: 0.4rem 0.5rem 1rem; }
   .side { gap: 0.7rem; }
+
+  /* The scores join the tray, which brings their first line onto the screen. */
+  .side :global(.tray) { padding-bottom: 0.4rem; border-radius: 1.3rem 1.3rem 0 0; }
+  .side :global(.tray + .panel) { margin-top: -0.7rem; padding: 0 0.8rem 1rem; border-radius: 0 0 1.3rem 1.3rem; }
 }
 
 @media (max-width: 60rem) and (orientation: landscape) {

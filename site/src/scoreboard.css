@@ -27,3 +27,12 @@ ul { display: grid; gap: 0.35rem; margin: 0; padding: 0; }
 .bar.final { opacity: 0.2; }
 .points { white-space: nowrap; }
 .points small { color: var(--faded-ink); }
+
+@media (max-width: 52rem) {
+  dl { display: flex; justify-content: space-between; }
+  dl div { display: flex; align-items: center; gap: 0.3rem; }
+  dt { white-space: nowrap; }
+  dd { height: 1.6rem; font-size: 1.1rem; }
+  .misses { gap: 0.15rem; }
+  .miss { width: 1.15rem; height: 1.15rem; font-size: 0.8rem; }
+}
