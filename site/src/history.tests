@@ -1,5 +1,5 @@
 import test_tabs { css, open_tab, role }
-import ./playing { inked, play_moves }
+import ./playing { inked, is_in_view, play_moves }
 import ./samples { short_game }
 
 with test_tabs
@@ -20,4 +20,22 @@ test "games are listed newest first, and each one's link goes back to it" {
   expect tab.texts(css("tbody td, tbody th")) == ["newt", "unfinished", "fern", "10"]
   tab.click(role(:link, "fern"))
   expect inked(tab) == "54 55 61 62 63 64 66" and tab.count(css("dialog")) == 0
+}
+
+test "on a phone, long seeds leave the scores in view" {
+  tab = open_tab("/?seed=fern")
+  tab.resize(375, 667)
+  play_moves(tab, [:write(54, 0), :write(66, 1)])
+  for seed in [
+    "the-long-and-winding-worm-that-lives-under-our-compost-heap",
+    "donaudampfschifffahrtsgesellschaftskapitaenswitwe",
+  ] {
+    tab.visit("/?seed={seed}")
+    tab.click(css(".offer:first-child"))
+    tab.double_click(css("#square-5"))
+  }
+
+  tab.click("My games")
+  expect tab.texts(css("tbody tr > :nth-child(2)")) == ["unfinished", "unfinished", "2"]
+  expect is_in_view(tab, "tbody tr > *", 375, 667)
 }
