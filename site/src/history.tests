@@ -1,5 +1,7 @@
+import json
 import test_tabs { css, open_tab, role }
-import ./playing { inked, is_in_view, play_moves }
+import ./journal { Entry, Journal }
+import ./playing { inked, is_in_view, open_saved, play_moves }
 import ./samples { short_game }
 
 with test_tabs
@@ -38,4 +40,16 @@ test "on a phone, long seeds leave the scores in view" {
   tab.click("My games")
   expect tab.texts(css("tbody tr > :nth-child(2)")) == ["unfinished", "unfinished", "2"]
   expect is_in_view(tab, "tbody tr > *", 375, 667)
+}
+
+test "no seed makes the page or its list of games scroll sideways" {
+  set_time_limit(120s)
+  seed = "{each("w", "worm-", "虫", "🪱").repeat(each(12, 300))}1"
+  entries = [Entry { seed, moves: "" }, Entry { seed: "fern", moves: "54a66b", best: 2 }]
+  tab = open_saved(seed.percent_encode(), json.encode(Journal { entries }))
+  tab.click("My games")
+  for width in [320, 375, 1280] {
+    tab.resize(width, 667)
+    expect not tab.overflows_horizontally(css("html, dialog, div:has(> table)"))
+  }
 }
