@@ -1,0 +1,2 @@
+/* A seed may be long, and all one word. */
+a { white-space: normal; overflow-wrap: anywhere; }
