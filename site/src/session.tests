@@ -1,7 +1,7 @@
 import json
 import test_tabs { css, open_blank_tab, open_tab, role, wait }
 import ./journal { Entry }
-import ./playing { click_square, inked, play_moves }
+import ./playing { click_square, inked, open_saved, play_moves }
 import ./samples { short_game }
 
 with test_tabs
@@ -78,4 +78,22 @@ test "a journal that can't be read leaves a game that can be played" {
   tab.reload()
   play_moves(tab, short_game[..1])
   expect inked(tab) == "54"
+}
+
+test "saved games that were cut short are reported, and a new game is played and kept" {
+  tab = open_saved("fern", `{"entries":[{"seed":"fern","moves":"54a66b","best":4`)
+  notice = "Your saved games couldn't be read, but you can still play."
+  expect tab.texts(role(:alert)) == [notice]
+  tab.click("My games")
+  expect tab.texts(css("dialog p")) == [notice]
+  tab.click("Close")
+  play_moves(tab, [:write(54, 0), :write(66, 1)])
+  tab.reload()
+  expect inked(tab) == "54 66" and tab.count(css(".alert")) == 0
+}
+
+test "someone who has nothing saved gets no notice" {
+  tab = open_tab("/?seed=fern")
+  tab.click("My games")
+  expect tab.count(css(".alert")) == 0
 }
