@@ -97,3 +97,22 @@ test "someone who has nothing saved gets no notice" {
   tab.click("My games")
   expect tab.count(css(".alert")) == 0
 }
+
+// Each byte of the save in turn is the last one kept, or is spoiled.
+test "wherever a save is cut short, or its moves are spoiled, the page says so" {
+  set_time_limit(120s)
+  (before, after) = (`{"entries":[{"seed":"fern","moves":"`, `"}]}`)
+  saved = "{before}54a64h61d{after}"
+  tab = open_saved("fern", saved)
+  for at in 0..saved.size {
+    var damaged: List<Text> = [saved[..at]]
+    if at >= before.size { damaged.push("{saved[..at]}~{saved[at + 1..]}") }
+    for text in damaged {
+      tab.store(:local, "wriggle-journal", text)
+      expect tab.has_text(css(".garden"), "couldn't be read") and tab.is_visible("Roll 1")
+    }
+  }
+
+  tab.store(:local, "wriggle-journal", saved)
+  expect inked(tab) == "54 61 64" and tab.count(css(".alert")) == 0
+}
