@@ -27,6 +27,7 @@ The page opens on today's worm, and **New game** gives a random one, or any seed
 - Today's seed is the date on your own device. A reload after midnight opens the new day's worm, and the old game is under **My games**.
 - Capitals in a seed don't count, and any run of spaces or hyphens between its words counts as one hyphen. Seeds that only sound or look alike, such as "mossyturnip" and "mossy turnip", have different dice.
 - A friend's game is only in their link, so open that again to go on racing it.
+- If the saved games can't be read, or just this seed's, the page says so, and play goes on. The notice goes when the next move is saved.
 
 ### Best games
 

@@ -9,6 +9,8 @@ main {
   padding: 1rem;
 }
 
+main > :global(.save-notice) { grid-column: 1 / -1; margin: 0; }
+
 .side { display: grid; grid-template-columns: minmax(0, 1fr); gap: 1rem; }
 
 .seed { margin: 0; color: #d9b98f; text-align: center; overflow-wrap: anywhere; }
@@ -17,6 +19,10 @@ main {
 @media (max-width: 52rem) {
   main { grid-template-columns: minmax(0, clamp(20rem, 100dvh - 20.75rem, 36rem)); gap: 0.6rem; padding: 0.4rem 0.5rem 1rem; }
   .side { gap: 0.7rem; }
+
+  /* The board gives up the room that the notice takes. */
+  main > :global(.save-notice) { padding: 0.2rem 0.6rem; font-size: 0.8rem; line-height: 1.25; }
+  main > :global(.save-notice + .board) { margin-inline: 1.6rem; }
 
   /* The scores join the tray, which brings their first line onto the screen. */
   .side :global(.tray) { padding-bottom: 0.4rem; border-radius: 1.3rem 1.3rem 0 0; }

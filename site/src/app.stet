@@ -6,6 +6,7 @@ import ./ending { Ending }
 import ./help { Primer }
 import ./keyboard
 import ./masthead { Masthead }
+import ./save_notice { SaveNotice }
 import ./scoreboard { Scoreboard }
 import ./session
 import ./tray { Tray }
@@ -16,6 +17,7 @@ view Page() {
   <div class="garden light" on.keydown={keyboard.press(event)}>
     <Masthead/>
     <main>
+      <SaveNotice/>
       if session.game.is_over() {
         <tabs.Panel id="sheets"><Board game={session.shown.game}/></tabs.Panel>
       } else {

@@ -1,6 +1,6 @@
 import test_tabs { BrowserTab, css, open_tab }
 import ./paper { drawn_moves, drawn_seed }
-import ./playing { click_square, is_in_view, play_moves }
+import ./playing { click_square, is_in_view, open_saved, play_moves, save_of }
 
 with test_tabs
 
@@ -63,6 +63,13 @@ test "on a phone, all that a turn needs stays in view through a drawn game" {
     expect_turn_in_view(tab, width, height)
     tab.click(css(".go"))
   }
+}
+
+test "on a phone, the notice of an unreadable save is in view with the turn" {
+  tab = open_saved("fern", each("not json", save_of("fern", "11a")))
+  tab.resize(375, 667)
+  expect is_in_view(tab, ".alert", 375, 667)
+  expect_turn_in_view(tab, 375, 667)
 }
 
 test "nothing that's done at random breaks the page" {

@@ -2,6 +2,7 @@
 import fields
 import extra/data_table
 import ./popup { Popup }
+import ./save_notice { SaveNotice }
 import ./session
 
 data Row { seed: Text, best: Int? }
@@ -16,9 +17,8 @@ pub view History(on.close) {
   live table = data_table.table(@rows, row => row.seed, @columns)
 
   <Popup title="My games" on.close={on.close()}>
-    if @rows.is_empty() {
-      <p class="empty">"Once you write a number, your game will be kept here."</p>
-    } else {
+    <SaveNotice/>
+    if not @rows.is_empty() {
       <data_table.Table table={@table} label="Games" cards={false}>
         view cell(row, field) {
           if field == "seed" {
@@ -31,6 +31,8 @@ pub view History(on.close) {
         }
       </data_table.Table>
       if @table.page_count > 1 { <data_table.Footer table={@table}/> }
+    } else if not session.is_journal_unreadable {
+      <p class="empty">"Once you write a number, your game will be kept here."</p>
     }
   </Popup>
 }

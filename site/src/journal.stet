@@ -23,6 +23,10 @@ pub fn Journal.game_for(self, seed: Seed) -> Game {
   transcript.read(seed, @entry_for(seed)?.moves else "") else Game(seed)
 }
 
+pub fn Journal.is_damaged(self, seed: Seed) -> Bool {
+  @entry_for(seed) is some(entry) and transcript.read(seed, entry.moves) is none
+}
+
 // These two do nothing unless the game is still as the player saw it, since another tab may have
 // moved.
 pub fn Journal.play(edit self, seen: Game, move: Move) {

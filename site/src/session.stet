@@ -21,6 +21,8 @@ live journal = storage.slot("wriggle-journal", Journal {})
 live seed = Seed.read(router.query("seed") else "") else @opening_seed
 pub live game = @journal.value.game_for(@seed)
 pub live played = @journal.value.entries
+pub live is_journal_unreadable = @journal.is_unreadable
+pub live is_game_unreadable = @journal.value.is_damaged(@seed)
 
 pub var pencil = Pencil {}
 pub live preview = @pencil.preview(@game)

@@ -1,7 +1,7 @@
 import json
 import test_tabs { css, open_blank_tab, open_tab, role, wait }
 import ./journal { Entry }
-import ./playing { click_square, inked, open_saved, play_moves }
+import ./playing { click_square, inked, open_saved, play_moves, save_of }
 import ./samples { short_game }
 
 with test_tabs
@@ -103,7 +103,7 @@ test "wherever a save is cut short, or its moves are spoiled, the page says so" 
   set_time_limit(120s)
   (before, after) = (`{"entries":[{"seed":"fern","moves":"`, `"}]}`)
   saved = "{before}54a64h61d{after}"
-  tab = open_saved("fern", saved)
+  tab = open_tab("/?seed=fern")
   for at in 0..saved.size {
     var damaged: List<Text> = [saved[..at]]
     if at >= before.size { damaged.push("{saved[..at]}~{saved[at + 1..]}") }
@@ -115,4 +115,15 @@ test "wherever a save is cut short, or its moves are spoiled, the page says so" 
 
   tab.store(:local, "wriggle-journal", saved)
   expect inked(tab) == "54 61 64" and tab.count(css(".alert")) == 0
+}
+
+test "a tab that was open when the save was spoiled still has its games, and saves them again" {
+  tab = open_saved("fern", save_of("fern", "54a"))
+  tab.store(:local, "wriggle-journal", "not json")
+  tab.click("My games")
+  expect tab.count(css("dialog .alert")) == 1 and tab.texts(css("tbody a")) == ["fern"]
+  tab.click("Close")
+  play_moves(tab, short_game[1..2])
+  tab.reload()
+  expect inked(tab) == "54 64"
 }
