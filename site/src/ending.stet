@@ -20,6 +20,7 @@ pub view Ending() {
     </h2>
     <p class="total"><b>{@score.total()}</b> " points"</p>
     <p class="sum">"{@score.numbers} for numbers + {@score.bridges} for bridges"</p>
+    if session.latest_try.kind is some(kind) { <p class="kind">"This was a {kind.label}."</p> }
     <div>
       for rival in session.rivals {
         <p class="verdict" class.won={@score.total() > rival.game.score().total()}>

@@ -11,6 +11,7 @@ test "the third miss brings the result, and puts the dice away" {
     "That's three misses",
     "10 points",
     "7 for numbers + 3 for bridges",
+    "This was a first try.",
     "You were 27 points behind the early bird.",
   ]
   expect tab.texts(css(".lane .points")) == ["10", "37"]

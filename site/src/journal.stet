@@ -3,9 +3,10 @@ import json { Json }
 import ./game { Game, Move }
 import ./seed { Seed }
 import ./transcript
+import ./tries { Try, TryKind }
 
-// `moves` is the transcript of the latest try, and `best` is the top score of any that finished.
-pub data Entry { seed: Text, moves: Text, best: Int? = none }
+// `moves` and `kind` are the latest try's, and `best` is the top score of any that finished.
+pub data Entry { seed: Text, moves: Text, kind: TryKind? = none, best: Int? = none }
 Entry is Json
 
 // There's one entry for each seed, and the one that was played last comes first.
@@ -27,23 +28,32 @@ pub fn Journal.is_damaged(self, seed: Seed) -> Bool {
   @entry_for(seed) is some(entry) and transcript.read(seed, entry.moves) is none
 }
 
+pub fn Journal.latest_try(self, seed: Seed) -> Try {
+  Try { game: @game_for(seed), kind: @kind_for(seed) }
+}
+
+fn Journal.kind_for(self, seed: Seed) -> TryKind? {
+  entry = @entry_for(seed) else return TryKind.first
+  if @is_damaged(seed) { TryKind.replay } else { entry.kind }
+}
+
 // These two do nothing unless the game is still as the player saw it, since another tab may have
 // moved.
 pub fn Journal.play(edit self, seen: Game, move: Move) {
   claim if (old self).game_for(seen.seed) != seen { identical(self, old self) }
 
   var game = @game_for(seen.seed)
-  if game == seen and game.play(move) { @record(game) }
+  if game == seen and game.play(move) { @record(game, @kind_for(game.seed)) }
 }
 
 pub fn Journal.restart(edit self, seen: Game) {
   claim if (old self).game_for(seen.seed) != seen { identical(self, old self) }
 
   game = @game_for(seen.seed)
-  if game == seen and game.is_over() { @record(Game(seen.seed)) }
+  if game == seen and game.is_over() { @record(Game(seen.seed), TryKind.replay) }
 }
 
-fn Journal.record(edit self, game: Game) {
+fn Journal.record(edit self, game: Game, kind: TryKind?) {
   // No save takes a move out of a game that's still being played.
   proved require @game_for(game.seed).is_over()
     or game.moves.starts_with(@game_for(game.seed).moves)
@@ -51,5 +61,5 @@ fn Journal.record(edit self, game: Game) {
   var best = @entry_for(game.seed)?.best
   if game.is_over() { best = max(best else 0, game.score().total()) }
   @entries.retain(entry => entry.seed != game.seed.name)
-  @entries.insert(0, Entry { seed: game.seed.name, moves: transcript.write(game), best })
+  @entries.insert(0, Entry { seed: game.seed.name, moves: transcript.write(game), kind, best })
 }

@@ -1,5 +1,5 @@
 import ./paper { drawn_moves, drawn_seed, paper_after }
-import ./samples { fern, fern_after, short_game }
+import ./samples { fern, fern_after, game_a, short_game }
 
 fn play_all(edit journal: Journal, moves: [Move]) {
   for move in moves { journal.play(journal.game_for(fern()), move) }
@@ -12,7 +12,7 @@ test "only a finished game sets the best score, and a worse one leaves it" {
   play_all(edit journal, short_game[9..])
   journal.restart(fern_after(short_game))
   play_all(edit journal, [:write(54, 0), :write(66, 1)])
-  expect journal.entries == [Entry { seed: "fern", moves: "54a66b", best: 10 }]
+  expect journal.entries == [Entry { seed: "fern", moves: "54a66b", kind: :replay, best: 10 }]
 }
 
 test "if two tabs move on the same turn, only the first move counts" {
@@ -24,22 +24,25 @@ test "if two tabs move on the same turn, only the first move counts" {
   expect journal.game_for(fern()) == fern_after(short_game[..6])
 }
 
-test "a damaged game starts again" {
-  journal = Journal { entries: [Entry { seed: "fern", moves: "11a" }] }
+test "a damaged game starts again, as a replay" {
+  kind = each(none, some(TryKind.first))
+  var journal = Journal { entries: [Entry { seed: "fern", moves: "11a", kind }] }
   expect journal.game_for(fern()) == Game(fern())
+  play_all(edit journal, game_a)
+  expect journal.latest_try(fern()) == Try { game: fern_after(game_a), kind: :replay }
 }
 
 // With only three seeds, tries often share one.
 type Pick = Int where 0 <= it < 3
-data Try { seed: Pick, luck: Int, is_finished: Bool }
-type Tries = List<Try> where it.size <= 5
+data Attempt { seed: Pick, luck: Int, is_finished: Bool }
+type Tries = List<Attempt> where it.size <= 5
 
 test "each seed keeps its own latest try and its own best score" (tries: Tries) {
   set_time_limit(120s)
   var journal = Journal {}
   var latest = List.filled(3, List<Move>())
   var unplayed = List.filled(3, List<Move>())
-  var scores = List.filled(3, List<Int>())
+  var scores = List.filled(3, List<Int>()), begun = List.filled(3, 0)
   for attempt in tries {
     seed = drawn_seed(attempt.seed)
 
@@ -68,7 +71,10 @@ test "each seed keeps its own latest try and its own best score" (tries: Tries) 
     }
 
     latest[attempt.seed] = moves
+    begun[attempt.seed] += 1
     for pick in 0..3 {
+      kind: TryKind = if begun[pick] > 1 { :replay } else { :first }
+      expect journal.latest_try(drawn_seed(pick)).kind == kind
       expect journal.game_for(drawn_seed(pick)).moves == latest[pick]
       expect journal.entry_for(drawn_seed(pick))?.best == scores[pick].max()
     }

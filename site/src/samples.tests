@@ -26,6 +26,11 @@ pub const short_game: List<Move> = [
   :miss, :miss, :write(55, 1), :write(62, 4), :miss,
 ]
 
+// Three more, which end with no square left to fill. A scores 2, and B and C both score 4.
+pub const game_a: List<Move> = [:write(54, 0), :write(66, 1)]
+pub const game_b: List<Move> = [:write(54, 0), :write(66, 24), :write(61, 1), :write(65, 2)]
+pub const game_c: List<Move> = [:write(54, 0), :write(64, 24), :write(61, 1), :miss, :write(63, 2)]
+
 pub fn fern_after(moves: [Move]) -> Game {
   var game = Game(fern())
   for move in moves {

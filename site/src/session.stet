@@ -19,7 +19,8 @@ var opening_seed = todays_seed()
 
 live journal = storage.slot("wriggle-journal", Journal {})
 live seed = Seed.read(router.query("seed") else "") else @opening_seed
-pub live game = @journal.value.game_for(@seed)
+pub live latest_try = @journal.value.latest_try(@seed)
+pub live game = @latest_try.game
 pub live played = @journal.value.entries
 pub live is_journal_unreadable = @journal.is_unreadable
 pub live is_game_unreadable = @journal.value.is_damaged(@seed)

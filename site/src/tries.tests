@@ -1,0 +1,41 @@
+import test_tabs { BrowserTab, css, open_tab }
+import ./playing { open_saved, play_moves, save_of }
+import ./samples { game_a, game_b }
+
+with test_tabs
+
+fn said_of_try(tab: BrowserTab) -> Text { tab.texts(css(".ending .kind")).join(" ") }
+
+test "a first try is still one after a reload or a visit elsewhere, and the next is a replay" {
+  tab = open_tab("/?seed=fern")
+  play_moves(tab, game_b[..2])
+  tab.reload()
+  tab.visit("/?seed=newt")
+  tab.visit("/?seed=fern")
+  play_moves(tab, game_b[2..])
+  expect said_of_try(tab) == "This was a first try."
+  tab.click("Same dice again")
+  tab.reload()
+  play_moves(tab, game_a)
+  expect said_of_try(tab) == "This was a replay."
+}
+
+test "a game from an old save says neither, even if it's finished now, and the next is a replay" {
+  turns = each(0..=2)
+  tab = open_saved("fern", save_of("fern", "54a66b"[..3 * turns]))
+  play_moves(tab, game_a[turns..])
+  expect tab.is_visible("No squares left to fill") and said_of_try(tab) == ""
+  tab.click("Same dice again")
+  play_moves(tab, game_a)
+  expect said_of_try(tab) == "This was a replay."
+}
+
+test "a tab that missed the whole of the first try plays a replay" {
+  tab = open_tab("/?seed=fern")
+  other = open_tab("/?seed=fern", browser: "other")
+  play_moves(other, game_b)
+  other.click("Same dice again")
+  tab.store(:local, "wriggle-journal", other.stored(:local, "wriggle-journal"), is_heard: false)
+  play_moves(tab, game_a)
+  expect said_of_try(tab) == "This was a replay."
+}
