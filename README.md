@@ -40,6 +40,7 @@ The page opens on today's worm, and **New game** gives a random one, or any seed
 - The first game begun on a seed, going by this browser's saves, is a first try. Every later one is a replay, and is never called a first try. Reloading, or coming back to an unfinished game, doesn't make a new try.
 - The result, the best game and the share dialog say which it was. A challenge link carries it, opened or pasted, and the friend's page shows it during the race and with the verdict.
 - Games and links from before tries were marked say neither, and **Same dice again** after such a game begins a replay. A link whose mark is missing or damaged says neither, and its game is still raced.
+- A game that's begun while the saves can't be read says neither, since it may be a replay. The browser keeps the unreadable text, and the next game on any seed that it names says neither too. A game that takes the place of a damaged one is a replay.
 - Scores and verdicts are the same for both. A link can be forged, mark and all.
 
 ## What's proved

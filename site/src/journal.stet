@@ -37,13 +37,19 @@ fn Journal.kind_for(self, seed: Seed) -> TryKind? {
   if @is_damaged(seed) { TryKind.replay } else { entry.kind }
 }
 
+// Whether a journal's text has an entry for this seed, even if the text can't be read as a whole.
+pub fn names_seed(saved: Str, seed: Seed) -> Bool {
+  saved.contains("\"seed\":{json.quote(seed.name)}")
+}
+
 // These two do nothing unless the game is still as the player saw it, since another tab may have
-// moved.
-pub fn Journal.play(edit self, seen: Game, move: Move) {
+// moved. `is_in_doubt` says that a seed with no entry may have had one that couldn't be read.
+pub fn Journal.play(edit self, seen: Game, move: Move, is_in_doubt: Bool = false) {
   claim if (old self).game_for(seen.seed) != seen { identical(self, old self) }
 
   var game = @game_for(seen.seed)
-  if game == seen and game.play(move) { @record(game, @kind_for(game.seed)) }
+  kind = if is_in_doubt and @entry_for(seen.seed) is none { none } else { @kind_for(seen.seed) }
+  if game == seen and game.play(move) { @record(game, kind) }
 }
 
 pub fn Journal.restart(edit self, seen: Game) {

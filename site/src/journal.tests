@@ -82,3 +82,10 @@ test "each seed keeps its own latest try and its own best score" (tries: Tries) 
 
   expect journal.entries.size == Set.of(tries.map(attempt => attempt.seed)).size
 }
+
+test "a journal's text names the seed that it has, and no other" (name: Text) {
+  seed = Seed.read(name) else return
+  other = Seed.read(each("seed", "moves", "first", "{name}s")) else panic("that is a seed")
+  saved = json.encode(Journal { entries: [Entry { seed: seed.name, moves: "", kind: :first }] })
+  expect names_seed(saved, seed) and names_seed(saved, other) == (other == seed)
+}

@@ -9,15 +9,17 @@ import ./contest { Entrant, Player, friend_from }
 import ./dice { Number }
 import ./game { Move }
 import ./invitation { Invitation }
-import ./journal { Journal }
+import ./journal { Journal, names_seed }
 import ./line { Step }
 import ./pencil { Pencil }
 import ./seed { Seed }
 
+const journal_key = "wriggle-journal"
+
 // This is read once, so that midnight doesn't take a game away from someone who's playing it.
 var opening_seed = todays_seed()
 
-live journal = storage.slot("wriggle-journal", Journal {})
+live journal = storage.slot(journal_key, Journal {})
 live seed = Seed.read(router.query("seed") else "") else @opening_seed
 pub live latest_try = @journal.value.latest_try(@seed)
 pub live game = @latest_try.game
@@ -76,8 +78,14 @@ pub fn pick_square(step: Step) {
 }
 
 pub fn play(move: Move) {
-  seen = @game
-  @journal.change(it => it.play(seen, move))
+  (seen, is_in_doubt) = (@game, may_have_played(@seed))
+  @journal.change(it => it.play(seen, move, is_in_doubt: is_in_doubt))
+}
+
+// A text that can't be read is moved to the second key by the next save.
+fn may_have_played(chosen: Seed) -> Bool {
+  texts = [Storage.get(:local, journal_key), Storage.get(:local, "{journal_key}.unread")]
+  @journal.is_unreadable or texts.any(text => text is some(saved) and names_seed(saved, chosen))
 }
 
 pub fn restart() {

@@ -39,3 +39,30 @@ test "a tab that missed the whole of the first try plays a replay" {
   play_moves(tab, game_a)
   expect said_of_try(tab) == "This was a replay."
 }
+
+test "a game that's begun when the saves can't be read says neither, and the next is a replay" {
+  tab = open_saved("fern", each("not json", `{"entries":[{"seed":"fern","moves":"54a66b","best":4`))
+  play_moves(tab, game_a)
+  tab.reload()
+  expect tab.is_visible("No squares left to fill") and said_of_try(tab) == ""
+  tab.click("Same dice again")
+  play_moves(tab, game_a)
+  expect said_of_try(tab) == "This was a replay."
+}
+
+test "once an unreadable save is saved over, only a seed that it didn't name has a first try" {
+  (named, said) = each(("fern", ""), ("ferns", "This was a first try."))
+  tab = open_saved("newt", save_of(named, "").replace("]", ""))
+  tab.click(css(".offer:first-child"))
+  tab.double_click(css("#square-5"))
+  tab.visit("/?seed=fern")
+  play_moves(tab, game_a)
+  expect tab.is_visible("No squares left to fill") and said_of_try(tab) == said
+}
+
+test "a tab that missed a game, and the damage to its save, doesn't call the next a first try" {
+  tab = open_tab("/?seed=fern")
+  tab.store(:local, "wriggle-journal", save_of("fern", "54a66b").replace("]", ""), is_heard: false)
+  play_moves(tab, game_a)
+  expect tab.is_visible("No squares left to fill") and said_of_try(tab) == ""
+}
