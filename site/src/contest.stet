@@ -2,6 +2,7 @@
 import ./game { Game }
 import ./seed { Seed }
 import ./transcript
+import ./tries { TryKind }
 
 pub table Player | label: Str   | in_sentence: Str {
   you            | "You"        | "you"
@@ -9,15 +10,17 @@ pub table Player | label: Str   | in_sentence: Str {
   friend         | "Friend"     | "your friend"
 }
 
-pub data Entrant { key player: Player, game: Game }
+// Only a friend has a `kind`, and only if their link gave one.
+pub data Entrant { key player: Player, game: Game, kind: TryKind? = none }
 
 // Only finished games are shared, so one that stops early is from a link that was cut short.
-pub fn friend_from(seed: Seed, moves: Str) -> Entrant? {
+pub fn friend_from(seed: Seed, moves: Str, mark: Str) -> Entrant? {
   // Whatever a link says, the friend has played this seed, and to the end.
   claim if result is some(friend) { friend.game.seed == seed and friend.game.is_over() }
 
   game = try transcript.read(seed, moves)
-  if game.is_over() { Entrant { player: :friend, game } } else { none }
+  if not game.is_over() { return none }
+  Entrant { player: :friend, game, kind: TryKind.from_name(mark) }
 }
 
 pub fn verdict(own_score: Int, rival: Entrant) -> Text {

@@ -26,6 +26,7 @@ pub view Ending() {
         <p class="verdict" class.won={@score.total() > rival.game.score().total()}>
           {verdict(@score.total(), rival)}
         </p>
+        if rival.kind is some(kind) { <p class="rivals-kind">"Theirs was a {kind.label}."</p> }
       }
     </div>
     <small class="caption">"Compare the finished worms"</small>

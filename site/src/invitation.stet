@@ -1,15 +1,27 @@
-// What a link holds: a seed, and perhaps the transcript of the game that its sender played.
+// What a link holds: a seed, and perhaps the transcript and the kind of its sender's try.
 import unicode
 import url
 import ./seed { Seed }
+import ./transcript
+import ./tries { Try, TryKind }
 
 // What may follow a link in a sentence. An invitation's link never ends in one of these.
 const closing_marks = ".,;:!?)]>\"'”’»…。！？」）"
 
-pub data Invitation { seed: Seed, moves: Text? = none }
+pub data Invitation { seed: Seed, moves: Text? = none, kind: TryKind? = none }
+
+// Only a finished game goes in a link.
+pub fn Invitation.to_race(played: Try) -> Invitation {
+  game = played.game
+  if not game.is_over() { return Invitation { seed: game.seed } }
+  Invitation { seed: game.seed, moves: transcript.write(game), kind: played.kind }
+}
 
 pub fn Invitation.href(self) -> Href {
-  if @moves is some(moves) { return "?seed={@seed.name}&friend={moves}" }
+  if @moves is some(moves) {
+    if @kind is some(kind) { return "?seed={@seed.name}&friend={moves}&try={kind.name}" }
+    return "?seed={@seed.name}&friend={moves}"
+  }
 
   // A last dot would be taken for the end of a sentence, and a last dash doesn't count in a seed.
   if @seed.name.ends_with(".") { "?seed={@seed.name}-" } else { "?seed={@seed.name}" }
@@ -23,7 +35,11 @@ pub fn Invitation.read(typed: Str) -> Invitation? {
   for word in words {
     query = query_of(if is_bare_link { word } else { without_closing_marks(word) })
     name = url.find_param(query, "seed") else continue
-    return Invitation { seed: try Seed.read(name), moves: url.find_param(query, "friend") }
+    return Invitation {
+      seed: try Seed.read(name),
+      moves: url.find_param(query, "friend"),
+      kind: TryKind.from_name(url.find_param(query, "try") else ""),
+    }
   }
 
   if has_link(typed) { none } else { Invitation { seed: try Seed.read(typed) } }

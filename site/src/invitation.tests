@@ -16,9 +16,13 @@ test "a seed that isn't a link may have a hash in it" {
   expect Invitation.read("worm #1")?.seed.name == "worm-#1"
 }
 
-test "any seed's link reads back" (name: Text, has_moves: Bool) {
+fn invitation_to(seed: Seed, has_moves: Bool, kind: TryKind?) -> Invitation {
+  if has_moves { Invitation { seed, moves: "53a66b", kind } } else { Invitation { seed } }
+}
+
+test "any seed's link reads back" (name: Text, has_moves: Bool, kind: TryKind?) {
   seed = Seed.read(name) else return
-  invitation = Invitation { seed, moves: if has_moves { "53a66b" } else { none } }
+  invitation = invitation_to(seed, has_moves, kind)
   expect Invitation.read("https://example.com/{invitation.href()}") == invitation
 }
 
@@ -35,10 +39,14 @@ table Message | before: Str                 | after: Str {
   two_links   | "https://example.com/ has " | " today"
 }
 
-test "what's written around a link doesn't change it" (name: Text, has_moves: Bool) {
+test "what's written around a link doesn't change it" (
+  name: Text,
+  has_moves: Bool,
+  kind: TryKind?,
+) {
   message = each(Message.all)
   seed = Seed.read("{name}{each("", ".", "!)")}") else return
-  invitation = Invitation { seed, moves: if has_moves { "53a66b" } else { none } }
+  invitation = invitation_to(seed, has_moves, kind)
   expect Invitation.read("{message.before}https://example.com/{invitation.href()}{message.after}")
     == invitation
 }
@@ -52,4 +60,12 @@ test "a link that has no seed gives no game" (path: Text, message: Message) {
 test "words that have no link are all the seed" (message: Message, word: u16) {
   typed = "{message.before.replace("https://", "")}{word}{message.after}"
   expect Invitation.read(typed) == Seed.read(typed).map(seed => Invitation { seed })
+}
+
+test "a mark that's cut short or spoiled anywhere leaves the game, and says neither" {
+  kind = each(TryKind.all)
+  (game, mark) = ("https://example.com/?seed=fern&friend=53a66b&", "try={kind.name}")
+  at = each(0..mark.size)
+  damaged: Text = each("{mark[..at]}", "{mark[..at]}~{mark[at + 1..]}")
+  expect Invitation.read("{game}{damaged}") == Invitation { seed: fern(), moves: "53a66b" }
 }

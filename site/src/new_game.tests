@@ -67,3 +67,12 @@ test "a link that has no seed isn't played as if it were one" {
   expect tab.is_disabled("Play this seed")
   expect tab.is_visible("That link has no seed in it. Try opening it instead.")
 }
+
+test "a pasted link says which try it has" {
+  (mark, label) = each(("first", "first try"), ("replay", "replay"))
+  tab = open_tab("/")
+  tab.click("New game")
+  tab.type(field, "Beat https://example.com/?seed=fern&friend=53a66b&try={mark}. Good luck!")
+  tab.click("Play this seed")
+  expect tab.texts(css(".friend .kind, .friend .points")) == [label, "0 of 2"]
+}

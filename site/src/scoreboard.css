@@ -26,7 +26,8 @@ ul { display: grid; gap: 0.35rem; margin: 0; padding: 0; }
 .bar { position: absolute; height: 100%; border-radius: 1rem; background: var(--lane); transition: width 0.5s; }
 .bar.final { opacity: 0.2; }
 .points { white-space: nowrap; }
-.points small { color: var(--faded-ink); }
+.lane small { color: var(--faded-ink); }
+.kind { display: block; line-height: 1; }
 
 @media (max-width: 52rem) {
   dl { display: flex; justify-content: space-between; }

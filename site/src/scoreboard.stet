@@ -44,7 +44,10 @@ view Lane(entrant: Entrant) {
   live full_width = max(session.entrants.map(it => it.game.score().total()).max() else 0, 1)
 
   <li class="lane {entrant.player.name}">
-    <span>{entrant.player.label}</span>
+    <span>
+      {entrant.player.label}
+      if entrant.kind is some(kind) { <small class="kind">" {kind.label}"</small> }
+    </span>
     <span class="track">
       <span class="bar final" style.width="{100 * @final / @full_width}%"></span>
       <span class="bar so-far" style.width="{100 * @so_far / @full_width}%"></span>

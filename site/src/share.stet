@@ -4,14 +4,12 @@ import widgets/toasts
 import ./invitation { Invitation }
 import ./popup { Popup }
 import ./session
-import ./transcript
 
 pub view Share(on.close) {
   var page_address = "{window.origin}{window.location.pathname}"
 
   live game = session.game
-  live moves: Text? = if @game.is_over() { transcript.write(@game) } else { none }
-  live invitation = Invitation { seed: @game.seed, moves: @moves }
+  live invitation = Invitation.to_race(session.latest_try)
   live link = "{@page_address}{@invitation.href()}"
 
   <Popup title="Share these dice" on.close={on.close()}>
@@ -23,6 +21,9 @@ pub view Share(on.close) {
         "Share it after your game, and they can race your score too."
       }
     </p>
+    if @invitation.kind is some(kind) {
+      <p class="kind">"This was a {kind.label}, and the link says so."</p>
+    }
     <label>"Link" <input readonly value={@link}/></label>
     <button class="primary" autofocus on.click={copy_link(@link)}>"Copy the link"</button>
   </Popup>

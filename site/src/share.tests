@@ -1,6 +1,6 @@
 import test_tabs { BrowserTab, css, open_tab, role }
-import ./playing { inked, play_moves }
-import ./samples { short_game }
+import ./playing { inked, open_saved, play_moves, save_of }
+import ./samples { game_a, game_b, short_game }
 
 with test_tabs
 
@@ -17,6 +17,7 @@ test "a link that's shared during a game has the seed, and none of the moves" {
   tab = open_tab("/?seed=fern")
   play_moves(tab, short_game[..2])
   tab.click("Share")
+  expect tab.count(css("dialog .kind")) == 0
   expect send_to_friend(tab).address() == "/?seed=fern"
 }
 
@@ -40,7 +41,7 @@ test "a friend races a finished game, and sees its worm only afterward" {
 
   // The reply has the friend's own moves, whichever worm is showing.
   friend.click("Challenge a friend")
-  expect friend.value("Link").ends_with("/?seed=fern&friend=53a66b")
+  expect friend.value("Link").ends_with("/?seed=fern&friend=53a66b&try=first")
 }
 
 test "a link that's cut short or forged still gives the dice, and says what's missing" {
@@ -49,4 +50,48 @@ test "a link that's cut short or forged still gives the dice, and says what's mi
     "Your friend's game couldn't be read from this link, but you can still play."
   )
   expect tab.count(css(".lane")) == 2 and tab.is_visible("Roll 1")
+}
+
+test "the dialog, the race and the verdict all say which try the link has" {
+  label = each("first try", "replay")
+  tab = open_tab("/?seed=fern")
+  if label == "replay" {
+    play_moves(tab, game_b)
+    tab.click("Same dice again")
+  }
+
+  play_moves(tab, game_a)
+  tab.click("Share")
+  expect tab.texts(css("dialog .kind")) == ["This was a {label}, and the link says so."]
+  friend = send_to_friend(tab)
+  expect friend.texts(css(".friend .kind, .friend .points")) == [label, "0 of 2"]
+  play_moves(friend, game_b)
+  expect friend.texts(css(".ending .kind, .won, .rivals-kind"))
+    == ["This was a first try.", "You beat your friend by 2 points!", "Theirs was a {label}."]
+}
+
+test "a reply to a friend's first try has the player's own kind, or none from an old save" {
+  tab = open_saved("fern&friend=53a66b&try=first", save_of("fern", "54a66b"))
+  tab.click("Share")
+  expect tab.value("Link").ends_with("&friend=54a66b") and tab.count(css("dialog .kind")) == 0
+  tab.click("Close")
+  tab.click("Same dice again")
+  play_moves(tab, game_a)
+  tab.click("Challenge a friend")
+  expect tab.value("Link").ends_with("&friend=54a66b&try=replay")
+}
+
+test "a link whose mark is missing or damaged is raced, and says neither" {
+  mark = each("", "&tr", "&try=", "&try=repl", "&try=firstly", "&try=%ff%")
+  tab = open_tab("/?seed=fern&friend=53a66b{mark}")
+  expect tab.texts(css(".friend .kind, .friend .points, .alert")) == ["0 of 2"]
+  play_moves(tab, game_b)
+  expect tab.texts(css(".won, .rivals-kind")) == ["You beat your friend by 2 points!"]
+}
+
+test "a link from before tries were marked is raced as it was" {
+  tab = open_tab(
+    "/?seed=owner&friend=13b15d34k32j23g21ez46p22fz61t65y52s24h26i14c42n11a35l62v41m45oz"
+  )
+  expect tab.texts(css(".lane .kind, .lane .points")) == ["0", "0 of 37", "0 of 47"]
 }
