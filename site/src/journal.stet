@@ -5,9 +5,35 @@ import ./seed { Seed }
 import ./transcript
 import ./tries { Try, TryKind }
 
+pub data SavedTry { moves: Text, kind: TryKind? = none }
+SavedTry is Json
+
+fn SavedTry.read(self, seed: Seed) -> Try? {
+  Try { game: try transcript.read(seed, @moves), kind: @kind }
+}
+
 // `moves` and `kind` are the latest try's, and `best` is the top score of any that finished.
-pub data Entry { seed: Text, moves: Text, kind: TryKind? = none, best: Int? = none }
+// `earlier_best` is the best game of those before the latest.
+pub data Entry {
+  seed: Text,
+  moves: Text,
+  kind: TryKind? = none,
+  best: Int? = none,
+  earlier_best: SavedTry? = none,
+}
+
 Entry is Json
+
+// The best game is the first to have finished with the best score. An old save may have only the
+// score.
+fn Entry.saved_best(self, seed: Seed) -> SavedTry? {
+  if @earlier_best is some(earlier) and @has_best_score(seed, earlier.moves) { return earlier }
+  if @has_best_score(seed, @moves) { SavedTry { moves: @moves, kind: @kind } } else { none }
+}
+
+fn Entry.has_best_score(self, seed: Seed, moves: Str) -> Bool {
+  transcript.read(seed, moves) is some(game) and game.is_over() and @best == game.score().total()
+}
 
 // There's one entry for each seed, and the one that was played last comes first.
 pub data Journal { entries: List<Entry> = [] }
@@ -25,16 +51,20 @@ pub fn Journal.game_for(self, seed: Seed) -> Game {
 }
 
 pub fn Journal.is_damaged(self, seed: Seed) -> Bool {
-  @entry_for(seed) is some(entry) and transcript.read(seed, entry.moves) is none
+  entry = @entry_for(seed) else return false
+  transcript.read(seed, entry.moves) is none
+    or (entry.earlier_best is some(earlier) and earlier.read(seed) is none)
 }
 
 pub fn Journal.latest_try(self, seed: Seed) -> Try {
   Try { game: @game_for(seed), kind: @kind_for(seed) }
 }
 
+pub fn Journal.best_try(self, seed: Seed) -> Try? { @entry_for(seed)?.saved_best(seed)?.read(seed) }
+
 fn Journal.kind_for(self, seed: Seed) -> TryKind? {
   entry = @entry_for(seed) else return TryKind.first
-  if @is_damaged(seed) { TryKind.replay } else { entry.kind }
+  if transcript.read(seed, entry.moves) is none { TryKind.replay } else { entry.kind }
 }
 
 // Whether a journal's text has an entry for this seed, even if the text can't be read as a whole.
@@ -64,8 +94,15 @@ fn Journal.record(edit self, game: Game, kind: TryKind?) {
   proved require @game_for(game.seed).is_over()
     or game.moves.starts_with(@game_for(game.seed).moves)
 
+  earlier_best = @entry_for(game.seed)?.saved_best(game.seed)
   var best = @entry_for(game.seed)?.best
   if game.is_over() { best = max(best else 0, game.score().total()) }
   @entries.retain(entry => entry.seed != game.seed.name)
-  @entries.insert(0, Entry { seed: game.seed.name, moves: transcript.write(game), kind, best })
+  @entries.insert(0, Entry {
+    seed: game.seed.name,
+    moves: transcript.write(game),
+    kind,
+    best,
+    earlier_best,
+  })
 }

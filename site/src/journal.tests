@@ -1,5 +1,5 @@
 import ./paper { drawn_moves, drawn_seed, paper_after }
-import ./samples { fern, fern_after, game_a, short_game }
+import ./samples { fern, fern_after, game_a, game_b, game_c, short_game }
 
 fn play_all(edit journal: Journal, moves: [Move]) {
   for move in moves { journal.play(journal.game_for(fern()), move) }
@@ -12,7 +12,51 @@ test "only a finished game sets the best score, and a worse one leaves it" {
   play_all(edit journal, short_game[9..])
   journal.restart(fern_after(short_game))
   play_all(edit journal, [:write(54, 0), :write(66, 1)])
-  expect journal.entries == [Entry { seed: "fern", moves: "54a66b", kind: :replay, best: 10 }]
+  earlier_best = SavedTry { moves: "54a64h61d66j63fzz55b62ez", kind: :first }
+  expect journal.entries
+    == [Entry { seed: "fern", moves: "54a66b", kind: :replay, best: 10, earlier_best }]
+}
+
+fn play_again(edit journal: Journal, moves: [Move]) {
+  journal.restart(journal.game_for(fern()))
+  play_all(edit journal, moves)
+}
+
+fn try_of(moves: [Move], kind: TryKind?) -> Try { Try { game: fern_after(moves), kind } }
+
+test "a higher score takes the best game's place, and a tie doesn't" {
+  var journal = Journal {}
+  play_all(edit journal, game_a)
+  expect journal.best_try(fern()) == try_of(game_a, TryKind.first)
+  for moves in [game_b, game_c, game_a, short_game[..9]] {
+    play_again(edit journal, moves)
+    expect journal.best_try(fern()) == try_of(game_b, TryKind.replay)
+  }
+}
+
+test "an old save's finished game is its best game if it has the best score" {
+  var journal = json.decode<Journal>(`{"entries":[{"seed":"fern","moves":"54a66b","best":2}]}`)
+  expect journal.best_try(fern()) == try_of(game_a, none)
+  play_again(edit journal, [:write(53, 0), :write(66, 1)])
+  expect journal.best_try(fern()) == try_of(game_a, none)
+}
+
+test "an old best score whose game is gone stays until a game equals it" {
+  var journal = json.decode<Journal>(`{"entries":[{"seed":"fern","moves":"54a66b","best":4}]}`)
+  play_again(edit journal, game_a)
+  expect journal.best_try(fern()) is none and journal.entries[0].best == 4
+  play_again(edit journal, game_c)
+  expect journal.best_try(fern()) == try_of(game_c, TryKind.replay)
+}
+
+test "damage to the latest try or to the best game is noticed, and leaves the other" {
+  (moves, best_moves) = each(("11a", "54a66b"), ("54a", "11a"))
+  earlier_best = SavedTry { moves: best_moves }
+  var journal = Journal { entries: [Entry { seed: "fern", moves, best: 2, earlier_best }] }
+  expect journal.is_damaged(fern())
+  play_all(edit journal, if moves == "11a" { [:write(53, 0)] } else { [:write(64, 9)] })
+  expect not journal.is_damaged(fern()) and journal.entries[0].best == 2
+  expect journal.best_try(fern()) == earlier_best.read(fern())
 }
 
 test "if two tabs move on the same turn, only the first move counts" {
@@ -29,7 +73,7 @@ test "a damaged game starts again, as a replay" {
   var journal = Journal { entries: [Entry { seed: "fern", moves: "11a", kind }] }
   expect journal.game_for(fern()) == Game(fern())
   play_all(edit journal, game_a)
-  expect journal.latest_try(fern()) == Try { game: fern_after(game_a), kind: :replay }
+  expect journal.latest_try(fern()) == try_of(game_a, TryKind.replay)
 }
 
 // With only three seeds, tries often share one.
@@ -37,12 +81,22 @@ type Pick = Int where 0 <= it < 3
 data Attempt { seed: Pick, luck: Int, is_finished: Bool }
 type Tries = List<Attempt> where it.size <= 5
 
-test "each seed keeps its own latest try and its own best score" (tries: Tries) {
+data Finished { moves: List<Move>, score: Int, kind: TryKind }
+
+fn Finished.new(seed: Seed, moves: [Move], nth: Int) -> Finished {
+  Finished { moves, score: paper_after(moves).score(seed.line()), kind: kind_of_try(nth) }
+}
+
+fn kind_of_try(nth: Int) -> TryKind {
+  if nth > 1 { :replay } else { :first }
+}
+
+test "each seed keeps its own latest try, best score and best game" (tries: Tries) {
   set_time_limit(120s)
   var journal = Journal {}
   var latest = List.filled(3, List<Move>())
   var unplayed = List.filled(3, List<Move>())
-  var scores = List.filled(3, List<Int>()), begun = List.filled(3, 0)
+  var finished = List.filled(3, List<Finished>()), begun = List.filled(3, 0)
   for attempt in tries {
     seed = drawn_seed(attempt.seed)
 
@@ -50,7 +104,9 @@ test "each seed keeps its own latest try and its own best score" (tries: Tries) 
     for move in unplayed[attempt.seed] {
       journal.restart(journal.game_for(seed))
       journal.play(journal.game_for(seed), move)
-      scores[attempt.seed].push(paper_after(latest[attempt.seed] + [move]).score(seed.line()))
+      finished[attempt.seed].push(
+        Finished(seed, latest[attempt.seed] + [move], begun[attempt.seed])
+      )
     }
 
     var moves = drawn_moves(seed, :careless, attempt.luck), seen = Game(seed)
@@ -66,17 +122,19 @@ test "each seed keeps its own latest try and its own best score" (tries: Tries) 
 
     // A third tab still shows the last try's result.
     if moves != last_try.moves { journal.restart(last_try) }
+    begun[attempt.seed] += 1
     if attempt.is_finished {
-      scores[attempt.seed].push(paper_after(moves).score(seed.line()))
+      finished[attempt.seed].push(Finished(seed, moves, begun[attempt.seed]))
     }
 
     latest[attempt.seed] = moves
-    begun[attempt.seed] += 1
     for pick in 0..3 {
-      kind: TryKind = if begun[pick] > 1 { :replay } else { :first }
-      expect journal.latest_try(drawn_seed(pick)).kind == kind
+      expect journal.latest_try(drawn_seed(pick)).kind == kind_of_try(begun[pick])
       expect journal.game_for(drawn_seed(pick)).moves == latest[pick]
-      expect journal.entry_for(drawn_seed(pick))?.best == scores[pick].max()
+      top = finished[pick].map(it => it.score).max()
+      expect journal.entry_for(drawn_seed(pick))?.best == top
+      expect journal.best_try(drawn_seed(pick)).map(it => (it.game.moves, it.kind))
+        == finished[pick].first_where(it => it.score == top).map(it => (it.moves, some(it.kind)))
     }
   }
 
