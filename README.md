@@ -13,7 +13,7 @@ It's a web page written in Stet. Stet's pages are experimental, and this one has
 
 Pick a number and a square to pencil it in, and the page says what it would score and waste. Press **Write**, or the square again, to make it final. With keys, type the number, steer with the arrows and press Enter. M takes one miss, however long it's held.
 
-The page opens on today's worm, and **New game** gives a random one, or any seed that you type. You can paste a friend's link there too, alone or in their message. You race the early bird, a computer player that has the same dice. **Share** makes a link to your seed. Once you've finished, the link has your game too, for a friend to race. Games are kept in your browser, under **My games**.
+The page opens on today's worm, and **New game** gives a random one, or any seed that you type. You can paste a friend's link there too, alone or in their message. You race the early bird, a computer player that has the same dice. **Share** makes a link to your seed. Once you've finished, the link has your game too, for a friend to race. Games are kept in your browser, under **My games**, where **View** shows a seed's best game and a link to it.
 
 ## The rules
 

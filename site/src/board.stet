@@ -8,7 +8,13 @@ import ./scoring { Bridge }
 import ./sheet { Sheet }
 import ./worm { Mood, Worm }
 
-pub view Board(game: Game, pencil: Pencil = Pencil {}, on.pick: Step) {
+// Two boards that are on the page together need different prefixes for their squares' ids.
+pub view Board(
+  game: Game,
+  pencil: Pencil = Pencil {},
+  id_prefix: Literal = "square",
+  on.pick: Step,
+) {
   live preview = pencil.preview(game)
 
   <div class="board">
@@ -20,7 +26,7 @@ pub view Board(game: Game, pencil: Pencil = Pencil {}, on.pick: Step) {
       </Worm>
     </svg>
     <div class="squares" role="group" aria-label="Squares, from tail to head">
-      <Squares game={game} pencil={pencil} on.pick={on.pick(value)}/>
+      <Squares game={game} pencil={pencil} id_prefix={id_prefix} on.pick={on.pick(value)}/>
     </div>
   </div>
 }

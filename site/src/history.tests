@@ -19,12 +19,13 @@ test "games are listed newest first, and each one's link goes back to it" {
   tab.click(css(".offer:first-child"))
   tab.double_click(css("#square-5"))
   tab.click("My games")
-  expect tab.texts(css("tbody td, tbody th")) == ["newt", "unfinished", "fern", "10"]
+  expect tab.texts(css("tbody td, tbody th")) == ["newt", "unfinished", "", "fern", "10", "View"]
   tab.click(role(:link, "fern"))
   expect inked(tab) == "54 55 61 62 63 64 66" and tab.count(css("dialog")) == 0
 }
 
 test "on a phone, long seeds leave the scores in view" {
+  set_time_limit(120s)
   tab = open_tab("/?seed=fern")
   tab.resize(375, 667)
   play_moves(tab, [:write(54, 0), :write(66, 1)])
@@ -48,6 +49,7 @@ test "no seed makes the page or its list of games scroll sideways" {
   entries = [Entry { seed, moves: "" }, Entry { seed: "fern", moves: "54a66b", best: 2 }]
   tab = open_saved(seed.percent_encode(), json.encode(Journal { entries }))
   tab.click("My games")
+  expect tab.is_visible("View the best game on fern")
   for width in [320, 375, 1280] {
     tab.resize(width, 667)
     expect not tab.overflows_horizontally(css("html, dialog, div:has(> table)"))

@@ -1,6 +1,6 @@
 // Steps that the page tests share.
 import json
-import test_tabs { BrowserTab, css, open_blank_tab }
+import test_tabs { BrowserTab, css, open_blank_tab, open_tab }
 import ./game { Move }
 import ./journal { Entry, Journal }
 import ./line { Step, all_steps }
@@ -45,4 +45,14 @@ pub fn is_in_view(tab: BrowserTab, selector: Str, width: Int, height: Int) -> Bo
   tab.bounding_boxes(css(selector)).all(box => {
     0.0 <= box.x <= F64(width) - box.width and 0.0 <= box.y <= F64(height) - box.height
   })
+}
+
+// Copies the link that a dialog has, and opens it in another browser.
+pub fn send_to_friend(tab: BrowserTab) -> BrowserTab {
+  tab.click("Copy the link")
+  expect tab.is_visible("The link is copied.") and tab.copied() == tab.value("Link")
+  link = tab.value("Link")
+  (page, query) = link.cut('?')
+  expect page.starts_with("http") and page.ends_with("/")
+  open_tab("/?{query else ""}", browser: "friend")
 }

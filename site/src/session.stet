@@ -13,6 +13,7 @@ import ./journal { Journal, names_seed }
 import ./line { Step }
 import ./pencil { Pencil }
 import ./seed { Seed }
+import ./tries { Try }
 
 const journal_key = "wriggle-journal"
 
@@ -61,6 +62,8 @@ pub fn any_seed() -> Seed {
   var rng = random.new(Random.bytes(8).load_le64(0))
   Seed.made_up(edit rng)
 }
+
+pub fn best_try(name: Str) -> Try? { @journal.value.best_try(try Seed.read(name)) }
 
 pub fn open(chosen: Seed) { router.push(Invitation { seed: chosen }.href()) }
 

@@ -4,13 +4,10 @@ import widgets/toasts
 import ./invitation { Invitation }
 import ./popup { Popup }
 import ./session
+import ./tries { Try }
 
 pub view Share(on.close) {
-  var page_address = "{window.origin}{window.location.pathname}"
-
   live game = session.game
-  live invitation = Invitation.to_race(session.latest_try)
-  live link = "{@page_address}{@invitation.href()}"
 
   <Popup title="Share these dice" on.close={on.close()}>
     <p>
@@ -21,12 +18,21 @@ pub view Share(on.close) {
         "Share it after your game, and they can race your score too."
       }
     </p>
-    if @invitation.kind is some(kind) {
-      <p class="kind">"This was a {kind.label}, and the link says so."</p>
-    }
-    <label>"Link" <input readonly value={@link}/></label>
-    <button class="primary" autofocus on.click={copy_link(@link)}>"Copy the link"</button>
+    <ShareLink played={session.latest_try}/>
   </Popup>
+}
+
+pub view ShareLink(played: Try) {
+  var page_address = "{window.origin}{window.location.pathname}"
+
+  live invitation = Invitation.to_race(played)
+  live link = "{@page_address}{@invitation.href()}"
+
+  if @invitation.kind is some(kind) {
+    <p class="kind">"This was a {kind.label}, and the link says so."</p>
+  }
+  <label>"Link" <input readonly value={@link}/></label>
+  <button class="primary" autofocus on.click={copy_link(@link)}>"Copy the link"</button>
 }
 
 action copy_link(link: Text) {

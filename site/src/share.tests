@@ -1,17 +1,8 @@
-import test_tabs { BrowserTab, css, open_tab, role }
-import ./playing { inked, open_saved, play_moves, save_of }
+import test_tabs { css, open_tab, role }
+import ./playing { inked, open_saved, play_moves, save_of, send_to_friend }
 import ./samples { game_a, game_b, short_game }
 
 with test_tabs
-
-fn send_to_friend(tab: BrowserTab) -> BrowserTab {
-  tab.click("Copy the link")
-  expect tab.is_visible("The link is copied.") and tab.copied() == tab.value("Link")
-  link = tab.value("Link")
-  (page, query) = link.cut('?')
-  expect page.starts_with("http") and page.ends_with("/")
-  open_tab("/?{query else ""}", browser: "friend")
-}
 
 test "a link that's shared during a game has the seed, and none of the moves" {
   tab = open_tab("/?seed=fern")

@@ -5,7 +5,7 @@ import ./pencil { Fit, Pencil, fit_of, range_text }
 import ./scoring { last_digit }
 import ./sheet { Sheet }
 
-pub view Squares(game: Game, pencil: Pencil, on.pick: Step) {
+pub view Squares(game: Game, pencil: Pencil, id_prefix: Literal, on.pick: Step) {
   live preview = pencil.preview(game)
 
   for step in all_steps() {
@@ -14,7 +14,7 @@ pub view Squares(game: Game, pencil: Pencil, on.pick: Step) {
     is_dead = game.sheet.is_dead(step)
     bonus = pencil.bonus_at(game, step)
     <button
-      id="square-{step}"
+      id="{id_prefix}-{step}"
       class="plain square {fit.name}"
       class.picked={pencil.step == step}
       class.dead={is_dead}

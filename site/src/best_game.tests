@@ -1,0 +1,107 @@
+import test_tabs { BrowserTab, css, open_tab }
+import ./playing { inked, is_in_view, open_saved, play_moves, send_to_friend }
+import ./samples { game_a, game_b, game_c }
+
+with test_tabs
+
+fn view_best(tab: BrowserTab) {
+  tab.click("My games")
+  tab.click("View the best game on fern")
+}
+
+// Its score, the numbers on its worm, and what's said of the try.
+fn best_shown(tab: BrowserTab) -> Text {
+  tab.texts(css(".best-score, dialog .inked, dialog .kind")).join(" ")
+}
+
+fn close_both(tab: BrowserTab) {
+  tab.press("escape")
+  tab.press("escape")
+}
+
+fn friends_lane(tab: BrowserTab) -> List<Text> { tab.texts(css(".friend .kind, .friend .points")) }
+
+test "the best game can be seen and sent during a later try, which it leaves alone" {
+  tab = open_tab("/?seed=fern")
+  play_moves(tab, game_b[..2])
+  tab.reload()
+  play_moves(tab, game_b[2..])
+  expect tab.is_visible("This was a first try.")
+  tab.click("Same dice again")
+  play_moves(tab, game_a[..1])
+  saved = tab.stored(:local, "wriggle-journal")
+  view_best(tab)
+  expect best_shown(tab)
+    == "4 points on fern 54 61 65 66 This was a first try, and the link says so."
+  expect tab.count(css("#square-0")) == 1
+  expect friends_lane(send_to_friend(tab)) == ["first try", "0 of 4"]
+  close_both(tab)
+  expect tab.is_visible("Roll 2") and inked(tab) == "54"
+  expect tab.stored(:local, "wriggle-journal") == saved
+}
+
+test "the result shares the game just finished, and My games the earlier of the two best" {
+  set_time_limit(120s)
+  tab = open_tab("/?seed=fern")
+  play_moves(tab, game_a)
+  for moves in [game_b, game_c, game_a] {
+    tab.click("Same dice again")
+    play_moves(tab, moves)
+  }
+
+  expect tab.texts(css(".total, .ending .kind")) == ["2 points", "This was a replay."]
+  tab.click("Challenge a friend")
+  friend = send_to_friend(tab)
+  expect friends_lane(friend) == ["replay", "0 of 2"]
+  tab.click("Close")
+  view_best(tab)
+  expect best_shown(tab) == "4 points on fern 54 61 65 66 This was a replay, and the link says so."
+  expect tab.texts(css("#best-square-24")) == ["66"]
+  friend.click("New game")
+  friend.type("Or a seed of your own, or a friend's", "Beat {tab.value("Link")}, if you can!")
+  friend.click("Play this seed")
+  expect friends_lane(friend) == ["replay", "0 of 4"]
+}
+
+test "an old best score has no worm to offer until a game equals it" {
+  tab = open_saved("fern", `{"entries":[{"seed":"fern","moves":"54a66b","best":4}]}`)
+  expect tab.texts(css(".total, .ending .kind")) == ["2 points"]
+  tab.click("My games")
+  expect tab.texts(css("tbody tr > *")) == ["fern", "4", ""]
+  tab.click("Close")
+  tab.click("Same dice again")
+  play_moves(tab, game_c)
+  view_best(tab)
+  expect best_shown(tab) == "4 points on fern 54 61 63 64 This was a replay, and the link says so."
+}
+
+test "an old save's best game says neither, and outlasts another try" {
+  tab = open_saved("fern", `{"entries":[{"seed":"fern","moves":"54a66b","best":2}]}`)
+  if each(false, true) { tab.click("Same dice again") }
+  view_best(tab)
+  expect best_shown(tab) == "2 points on fern 54 66"
+  expect tab.value("Link").ends_with("/?seed=fern&friend=54a66b")
+}
+
+test "a tab that missed a better game doesn't lose it by finishing a worse one" {
+  tab = open_tab("/?seed=fern")
+  play_moves(tab, game_a[..1])
+  other = open_tab("/?seed=fern", browser: "other")
+  play_moves(other, game_b)
+  other.click("Same dice again")
+  play_moves(other, game_a[..1])
+  tab.store(:local, "wriggle-journal", other.stored(:local, "wriggle-journal"), is_heard: false)
+  play_moves(tab, game_a[1..])
+  expect tab.texts(css(".total, .ending .kind")) == ["2 points", "This was a replay."]
+  view_best(tab)
+  expect best_shown(tab).starts_with("4 points on fern 54 61 65 66 This was a first try")
+}
+
+test "on a phone, another seed's best game is all in view, and its link is to that seed" {
+  tab = open_saved("newt", `{"entries":[{"seed":"fern","moves":"54a66b","kind":"first","best":2}]}`)
+  tab.resize(375, 667)
+  view_best(tab)
+  expect is_in_view(tab, ".best-score, dialog .board, dialog .kind, dialog .primary", 375, 667)
+  expect tab.value("Link").ends_with("/?seed=fern&friend=54a66b&try=first")
+  expect tab.address() == "/?seed=newt"
+}
