@@ -15,6 +15,10 @@ Pick a number and a square to pencil it in, and the page says what it would scor
 
 The page opens on today's worm, and **New game** gives a random one, or any seed that you type. You can paste a friend's link there too, alone or in their message. You race the early bird, a computer player that has the same dice. **Share** makes a link to your seed. Once you've finished, the link has your game too, for a friend to race. Games are kept in your browser, under **My games**, where **View** shows a seed's best game and a link to it.
 
+## Open questions for the owner
+
+- **After a save couldn't be read, which games are first tries?** Here the game that's begun then says neither, and so does the next game on any seed that the unreadable text still names. A seed that the damage wiped out altogether counts as new, as it would if storage had been cleared. The stricter choice is never to say "first try" again in that browser.
+
 ## The rules
 
 - Any two of the three dice make a number, in either order.
@@ -61,32 +65,41 @@ The page opens on today's worm, and **New game** gives a random one, or any seed
 - Two games with one seed have the same roll on the same turn, however they've been played.
 - A friend's game is accepted only if it's a finished one, on the seed that it's read for.
 - An unfinished game is only ever saved over by one that has all of its moves. A tab that shows an out-of-date game can't change the saved one.
+- A game's moves, written out for a link or a save, read back as that very game. Saving one seed leaves the others alone.
+- No move, and no **Same dice again**, lowers any seed's best score or loses its best game, even from an out-of-date tab or on an old save. The best game gives way only to one that scores more.
+- A best game is a finished one on its own seed, and has that seed's best score. A game that ends with a new best score becomes the best game.
+- A game is saved as a first try only if its seed had no saved game, or if it goes on from a saved first try. Once a seed's game is a replay, or says neither, no later one is a first try.
+- A finished game's invitation has the same mark as the game, and a friend's game is a first try only if the mark that's read for it says so.
 
 ## Where the proofs stop
 
 - They're about the rules' answers. That the page asks the right question, and draws the answer, is only tested.
 - Wasted squares and lost bridges suppose that any roll could come. They take no account of a seed's real dice, or of the misses that are left.
 - A seed's line and dice are taken as given.
-- A game from a link is a legal one, but nothing shows who played it, or on which try.
+- A game from a link is a legal one, but nothing shows who played it, or that its mark is true.
+- The claims on saves are about the journal that a tab reads just before it saves. A browser has no lock, so two tabs that save within a few milliseconds can lose one save. A tab that still runs a release from before best games were kept drops the marks and the earlier best games when it saves.
+- A first try is one by this browser's saves. Another browser, or one whose storage is cleared or full, doesn't know of a game that it hasn't saved.
 - A claim covers the calls that return. That the bird and the page never panic or hang is only tested.
 
 ## What's only tested
 
 - All that the page draws and does. It's compared with a slow model of the rules, in paper.tests, through six whole games and at single turns of many more, all drawn at random. That covers which squares are shaded as dead, when a miss is offered, which bridges are faded, the scores, the miss risk and the pencil's preview.
 - Reading seeds, pasted links and typed numbers.
-- That a link or a saved game comes back with the same moves, and that saving one seed leaves the others alone.
-- Each seed's best score, the verdict on who won, and that two tabs keep up with each other.
+- That the moves and the mark get through a link's address and the browser's storage, and that looking at a best game saves nothing.
+- That the first game on a seed is called a first try, that an old best score gets the game that equals it, and what happens when a save can't be read.
+- The verdict on who won, and that two tabs keep up with each other.
+- That a held key makes one move, and that a turn and the list of games fit on a phone.
 - That lines are twisty, that the dice fall in every way, that a seed keeps both from one release to the next, and that the bird plays well.
 
 ## The code
 
-It's all in site/src, with each file's tests and styles beside it. The one long proof, of the wasted squares, is in site/src/proofs.
+It's all in site/src, with each file's tests and styles beside it. The two long proofs, of the wasted squares and that a game reads back, are in site/src/proofs.
 
 | Part | Files |
 |-|-|
 | The rules | dice, line, sheet, scoring, seed, game |
 | Advice and rivals | outlook, pencil, bird, contest |
-| Links and saving | transcript, invitation, journal |
+| Links and saving | transcript, tries, invitation, journal |
 | The page's state | session, keyboard |
 | The views | app, and the rest |
 

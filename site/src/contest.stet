@@ -17,6 +17,7 @@ pub data Entrant { key player: Player, game: Game, kind: TryKind? = none }
 pub fn friend_from(seed: Seed, moves: Str, mark: Str) -> Entrant? {
   // Whatever a link says, the friend has played this seed, and to the end.
   claim if result is some(friend) { friend.game.seed == seed and friend.game.is_over() }
+  claim if result is some(friend) { (friend.kind == :first) == (mark == "first") }
 
   game = try transcript.read(seed, moves)
   if not game.is_over() { return none }

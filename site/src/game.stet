@@ -181,3 +181,7 @@ pub proof fn friends_roll_alike(mine: Game, theirs: Game) {
   require mine.seed == theirs.seed and mine.moves.size == theirs.moves.size
   claim mine.roll() == theirs.roll()
 }
+
+pub proof fn moves_decide_the_game(mine: Game, theirs: Game) {
+  claim if mine.seed == theirs.seed and mine.moves == theirs.moves { mine == theirs }
+}

@@ -12,6 +12,8 @@ pub data Invitation { seed: Seed, moves: Text? = none, kind: TryKind? = none }
 
 // Only a finished game goes in a link.
 pub fn Invitation.to_race(played: Try) -> Invitation {
+  claim result.kind == if played.game.is_over() { played.kind } else { none }
+
   game = played.game
   if not game.is_over() { return Invitation { seed: game.seed } }
   Invitation { seed: game.seed, moves: transcript.write(game), kind: played.kind }

@@ -39,6 +39,20 @@ fn Entry.has_best_score(self, seed: Seed, moves: Str) -> Bool {
 pub data Journal { entries: List<Entry> = [] }
 pub Journal is Json
 
+// A best game gives way only to one that scores more.
+spec fn keeps_the_best(was: Journal, now: Journal, seed: Seed) -> Bool {
+  keeps_score = if was.entry_for(seed)?.best is some(score) {
+    now.entry_for(seed)?.best is some(later) and later >= score
+  }
+
+  keeps_game = if was.best_try(seed) is some(best) {
+    now.best_try(seed) is some(later)
+      and (later == best or later.game.score().total() > best.game.score().total())
+  }
+
+  keeps_score and keeps_game
+}
+
 fn Journal.entry_for(self, seed: Seed) -> Entry? {
   @entries.first_where(entry => entry.seed == seed.name)
 }
@@ -60,7 +74,15 @@ pub fn Journal.latest_try(self, seed: Seed) -> Try {
   Try { game: @game_for(seed), kind: @kind_for(seed) }
 }
 
-pub fn Journal.best_try(self, seed: Seed) -> Try? { @entry_for(seed)?.saved_best(seed)?.read(seed) }
+pub fn Journal.best_try(self, seed: Seed) -> Try? {
+  claim if result is some(best) {
+    best.game.seed == seed
+      and best.game.is_over()
+      and @entry_for(seed)?.best == best.game.score().total()
+  }
+
+  @entry_for(seed)?.saved_best(seed)?.read(seed)
+}
 
 fn Journal.kind_for(self, seed: Seed) -> TryKind? {
   entry = @entry_for(seed) else return TryKind.first
@@ -76,6 +98,10 @@ pub fn names_seed(saved: Str, seed: Seed) -> Bool {
 // moved. `is_in_doubt` says that a seed with no entry may have had one that couldn't be read.
 pub fn Journal.play(edit self, seen: Game, move: Move, is_in_doubt: Bool = false) {
   claim if (old self).game_for(seen.seed) != seen { identical(self, old self) }
+  claim every seed: Seed { keeps_the_best(old self, self, seed) }
+  claim every seed: Seed {
+    if @kind_for(seed) == :first { (old self).kind_for(seed) == :first }
+  }
 
   var game = @game_for(seen.seed)
   kind = if is_in_doubt and @entry_for(seen.seed) is none { none } else { @kind_for(seen.seed) }
@@ -84,6 +110,10 @@ pub fn Journal.play(edit self, seen: Game, move: Move, is_in_doubt: Bool = false
 
 pub fn Journal.restart(edit self, seen: Game) {
   claim if (old self).game_for(seen.seed) != seen { identical(self, old self) }
+  claim every seed: Seed { keeps_the_best(old self, self, seed) }
+  claim every seed: Seed {
+    if @kind_for(seed) == :first { (old self).kind_for(seed) == :first }
+  }
 
   game = @game_for(seen.seed)
   if game == seen and game.is_over() { @record(Game(seen.seed), TryKind.replay) }
@@ -94,6 +124,27 @@ fn Journal.record(edit self, game: Game, kind: TryKind?) {
   proved require @game_for(game.seed).is_over()
     or game.moves.starts_with(@game_for(game.seed).moves)
 
+  // Only the rest of a first try is saved as one.
+  proved require if kind == :first {
+    @kind_for(game.seed) == :first and game.moves.starts_with(@game_for(game.seed).moves)
+  }
+
+  claim every seed: Seed { keeps_the_best(old self, self, seed) }
+
+  // The game is saved as it's given, and is the best game if it ends with a new best score.
+  claim if @latest_try(game.seed) returns saved { saved == Try { game, kind } }
+  claim if @best_try(game.seed) returns found {
+    beats_the_best =
+      (old self).entry_for(game.seed)?.best is not some(best) or game.score().total() > best
+    if game.is_over() and beats_the_best { found == Try { game, kind } }
+  }
+
+  // The other seeds are left alone.
+  claim every seed: Seed {
+    seed == game.seed or @entry_for(seed) == (old self).entry_for(seed)
+  }
+
+  proof transcript.reads_back(game)
   earlier_best = @entry_for(game.seed)?.saved_best(game.seed)
   var best = @entry_for(game.seed)?.best
   if game.is_over() { best = max(best else 0, game.score().total()) }
