@@ -44,7 +44,6 @@ pub fn read(seed: Seed, text: Str) -> Game? {
 
   var game = Game(seed), rest = text.bytes
   while not rest.is_empty() {
-    invariant game.seed == seed
     invariant every whole: Game {
       if spells(text.bytes, seed, whole) { leads_to(game, rest, whole) }
     }

@@ -26,8 +26,6 @@ proof fn the_next_move_comes_first(game: Game, rest: [u8], whole: Game) {
   claim goes_on_to(game, rest, whole)
 
   turn = game.moves.size
-  prove turn < whole.moves.size
-  prove whole.moves[..turn] == game.moves
   prove whole.moves[turn..] == [whole.moves[turn]] + whole.moves[turn + 1..]
   flat_map_join([whole.moves[turn]], whole.moves[turn + 1..], move => spelling(move))
 }
