@@ -21,8 +21,8 @@ The page opens on today's worm, and **New game** gives a random one, or any seed
 
 ## The rules
 
-- Any two of the three dice make a number, in either order.
 - Numbers rise strictly along the line, so none is written twice.
+- Any two of the three dice make a number, in either order.
 - If any of them fits anywhere, you have to write one. Otherwise the roll is a miss.
 - The third miss ends the game. It also ends when no square can be filled, since only misses could follow.
 - A square is dead when no roll could fill it. Squares that compete for too few numbers stay unshaded while each could still be filled, and the surplus is called *wasted*.
