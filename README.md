@@ -15,9 +15,7 @@ Pick a number and a square to pencil it in, and the page says what it would scor
 
 The page opens on today's worm, and **New game** gives a random one, or any seed that you type. You can paste a friend's link there too, alone or in their message. You race the early bird, a computer player that has the same dice. **Share** makes a link to your seed. Once you've finished, the link has your game too, for a friend to race. Games are kept in your browser, under **My games**, where **View** shows a seed's best game and a link to it.
 
-## Open questions for the owner
-
-- **After a save couldn't be read, which games are first tries?** Here the game that's begun then says neither, and so does the next game on any seed that the unreadable text still names. A seed that the damage wiped out altogether counts as new, as it would if storage had been cleared. The stricter choice is never to say "first try" again in that browser.
+**Go over it**, on the result or on a best game, steps through that game roll by roll, with the bird's advice. **Play on from here** begins a replay at the roll that's showing.
 
 ## The rules
 
@@ -44,8 +42,24 @@ The page opens on today's worm, and **New game** gives a random one, or any seed
 - The first game begun on a seed, going by this browser's saves, is a first try. Every later one is a replay, and is never called a first try. Reloading, or coming back to an unfinished game, doesn't make a new try.
 - The result, the best game and the share dialog say which it was. A challenge link carries it, opened or pasted, and the friend's page shows it during the race and with the verdict.
 - Games and links from before tries were marked say neither, and **Same dice again** after such a game begins a replay. A link whose mark is missing or damaged says neither, and its game is still raced.
-- A game that's begun while the saves can't be read says neither, since it may be a replay. The browser keeps the unreadable text, and the next game on any seed that it names says neither too. A game that takes the place of a damaged one is a replay.
+- A game that's begun while the saves can't be read says neither, since it may be a replay. The browser keeps the unreadable text, and the next game on any seed that it names says neither too. A seed that the damage wiped out altogether counts as new. A game that takes the place of a damaged one is a replay.
 - Scores and verdicts are the same for both. A link can be forged, mark and all.
+
+### Going over a game
+
+- Only a finished game can be gone over. It opens on roll 1 and on your worm, and runs to the last roll that any player used. The players are you, the bird, and a friend if the page has their game on that seed.
+- The buttons and the left and right arrows step through the rolls, and stop at the ends. Any roll can be jumped to, and those on which you wasted squares stand out.
+- A roll shows its dice and each player's move, what it scored and wasted, and their score and misses after it. A move wastes the squares that it adds to the worm's wasted ones, as the pencil says in play. Whoever ended earlier is shown as finished, with their final score and worm.
+- The worm that you choose stays chosen as you step. It's drawn as it stood after the roll, with that roll's number marked.
+- Wherever you wrote a number, the bird says what it would have written on your worm as it stood before that roll. It chooses as in its own games, and knows no later roll. Its square is marked on your worm, and on nobody else's.
+- Going over saves nothing, and its keys never reach a game in play. It stays on the same game, whatever another tab does. Escape goes back to where it was opened.
+
+### Playing on
+
+- From any roll that your game used, **Play on from here** begins a new game on that seed, with your moves before that roll, misses too. They're yours whoever's worm is showing.
+- It's always a replay. It's saved at once, and is then an ordinary game.
+- The race picks up at that roll, and a friend on that seed stays in it. From another seed, the page moves to this one, and leaves the other's game alone.
+- It's refused while the seed has an unfinished game with any move in it, from any tab, and the page says to finish that game first. A blank worm doesn't stand in the way.
 
 ## What's proved
 
