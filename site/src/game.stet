@@ -98,6 +98,13 @@ pub fn Game.sheet_after(self, turns: Size) -> Sheet {
   sheet
 }
 
+// The whole game as it stood after this many rolls.
+pub fn Game.after(self, turns: Size) -> Game {
+  claim result.seed == @seed and result.moves == @moves[..min(turns, @moves.size)]
+
+  Game { ..self, sheet: @sheet_after(turns), moves: @moves[..min(turns, @moves.size)] }
+}
+
 pub fn Game.score_after(self, turns: Size) -> Score {
   claim is_score_due(result, @line, @sheet_after(turns))
   claim if turns == 0 { result.total() == 0 }

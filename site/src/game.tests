@@ -35,6 +35,11 @@ test "a running score starts from nothing, stands still at a miss, and stays at 
     == [0, 1, 5, 6, 7, 8, 8, 8, 9, 10, 10, 10]
 }
 
+test "a game as it stood after some rolls is the game of just those moves" {
+  turns = each(0..=12)
+  expect fern_after(short_game).after(turns) == fern_after(short_game[..min(turns, 10)])
+}
+
 test "a drawn game agrees with one on paper, after every move" (luck: Int, style: Style) {
   set_time_limit(120s)
   var game = Game(drawn_seed(luck))

@@ -1,5 +1,6 @@
 // A move that's being thought about, and what the page says about it.
 import ./dice { Number }
+import ./effect { effect_of }
 import ./game { Game, Move, miss_limit }
 import ./line { Step }
 import ./outlook { wasted_squares }
@@ -71,9 +72,6 @@ fn miss_advice(game: Game) -> Text {
 }
 
 fn forecast(game: Game, number: Number, step: Step) -> Text {
-  after = game.sheet.after(number, step)
-  gain = score_of(after, game.bridges).total() - game.score().total()
-  waste = wasted_squares(after) - wasted_squares(game.sheet)
-  cost = if waste == 0 { "no squares" } else { waste.with_noun("square", "squares") }
-  "{number} here scores {gain.with_noun("point", "points")} and wastes {cost}."
+  effect = effect_of(game, :write(number, step))
+  "{number} here scores {effect.points_text()} and wastes {effect.waste_text()}."
 }

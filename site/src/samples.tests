@@ -31,6 +31,15 @@ pub const game_a: List<Move> = [:write(54, 0), :write(66, 1)]
 pub const game_b: List<Move> = [:write(54, 0), :write(66, 24), :write(61, 1), :write(65, 2)]
 pub const game_c: List<Move> = [:write(54, 0), :write(64, 24), :write(61, 1), :miss, :write(63, 2)]
 
+// This one scores 9 in 12 rolls, and wastes squares on six of them.
+pub const game_d: List<Move> = [
+  :write(34, 14), :write(64, 16), :write(16, 9), :write(66, 17), :write(13, 6), :write(31, 10),
+  :write(42, 15), :miss, :write(32, 13), :write(14, 8), :miss, :miss,
+]
+
+// A friend's game of fern, which scores 47 in 25 rolls.
+pub const friends_moves = "53s64w14b66y31i51q24g54t32j41n56v52r35l65x55u36m43p21f15c33k11a16dzzz"
+
 pub fn fern_after(moves: [Move]) -> Game {
   var game = Game(fern())
   for move in moves {

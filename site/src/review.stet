@@ -1,0 +1,57 @@
+// A finished game to go over, beside its rivals'. Turns count from 0, so turn 0 has roll 1.
+import ./bird { birds_game }
+import ./contest { Entrant, Player }
+import ./effect { Effect, effect_of, is_effect }
+import ./game { Game }
+
+pub type Review { pub readonly own: Game, pub readonly friend: Entrant?, bird: Game }
+  // Everyone played the same dice.
+  claim @bird.seed == @own.seed and if @friend is some(friend) { friend.game.seed == @own.seed }
+
+// `friend` is whoever the page has, who may have played another seed.
+pub fn Review.new(own: Game, friend: Entrant?) -> Review {
+  require own.is_over()
+  claim result.own == own and result.bird == birds_game(own.seed)
+  claim result.friend == if friend?.game.seed == own.seed { friend } else { none }
+
+  is_rival = friend?.game.seed == own.seed
+  Review { own, friend: if is_rival { friend } else { none }, bird: birds_game(own.seed) }
+}
+
+pub fn Review.entrants(self) -> List<Entrant> {
+  (you, bird) = (Entrant { player: :you, game: @own }, Entrant { player: :bird, game: @bird })
+  if @friend is some(friend) { [you, friend, bird] } else { [you, bird] }
+}
+
+// It runs to the last roll that any player used.
+pub fn Review.roll_count(self) -> Size {
+  claim every entrant in @entrants() { entrant.game.moves.size <= result }
+  claim any entrant in @entrants() { entrant.game.moves.size == result }
+
+  max(max(@own.moves.size, @bird.moves.size), @friend?.game.moves.size else 0)
+}
+
+// A player's game after one roll, and what they did with that roll, unless they had finished.
+pub data Standing { key player: Player, game: Game, effect: Effect? }
+
+pub fn standing_of(entrant: Entrant, turn: Size) -> Standing {
+  spec whole = entrant.game
+  claim result.player == entrant.player and result.game.seed == whole.seed
+  claim match result.effect {
+    some(effect) => turn < whole.moves.size
+      and result.game.moves == whole.moves[..turn + 1]
+      and effect.move == whole.moves[turn]
+      and is_effect(effect, whole.after(turn), result.game)
+    none => turn >= whole.moves.size and result.game == whole
+  }
+
+  game = entrant.game
+  Standing { player: entrant.player, game: game.after(turn + 1), effect: effect_at(game, turn) }
+}
+
+fn effect_at(game: Game, turn: Size) -> Effect? {
+  effect_of(game.after(turn), try game.moves.get(turn))
+}
+
+// How many squares the player wasted on this turn.
+pub fn Review.wasted_at(self, turn: Size) -> Int { effect_at(@own, turn)?.wasted else 0 }
