@@ -81,7 +81,7 @@ proof fn games_begin_alike(one: Game, other: Game, turns: Size) {
 }
 
 // This isn't given the game, since its seed would tell every roll that's to come.
-fn best_move(sheet: Sheet, bridges: [Bridge], roll: Roll) -> Move {
+pub fn best_move(sheet: Sheet, bridges: [Bridge], roll: Roll) -> Move {
   claim match result {
     :write(number, step) => offers(roll, number) and sheet.fits(number, step)
     :miss => sheet.is_miss(roll)

@@ -1,8 +1,9 @@
 // A finished game to go over, beside its rivals'. Turns count from 0, so turn 0 has roll 1.
-import ./bird { birds_game }
+import ./bird { best_move, birds_game }
 import ./contest { Entrant, Player }
 import ./effect { Effect, effect_of, is_effect }
 import ./game { Game }
+import ./seed { Seed }
 
 pub type Review { pub readonly own: Game, pub readonly friend: Entrant?, bird: Game }
   // Everyone played the same dice.
@@ -55,3 +56,39 @@ fn effect_at(game: Game, turn: Size) -> Effect? {
 
 // How many squares the player wasted on this turn.
 pub fn Review.wasted_at(self, turn: Size) -> Int { effect_at(@own, turn)?.wasted else 0 }
+
+// What the bird would have written on this turn, in the place of the game's own number.
+pub fn advice_at(game: Game, turn: Size) -> Effect? {
+  claim (result is not none) == (game.moves.get(turn) is some(:write(_, _)))
+  claim if result is some(advice) {
+    advice.move is :write(_, _) and game.after(turn).allows(advice.move)
+  }
+
+  claim every after: Game {
+    if result is some(advice)
+        and after.seed == game.seed
+        and after.moves == game.moves[..turn] + [advice.move] {
+      is_effect(advice, game.after(turn), after)
+    }
+  }
+
+  if game.moves.get(turn) is not some(:write(_, _)) { return none }
+  before = game.after(turn)
+  effect_of(before, best_move(before.sheet, before.bridges, before.roll()))
+}
+
+// The advice depends on the worm before the roll, and on that roll. Later dice and moves, and the
+// number that the player wrote, make no difference.
+pub proof fn advice_knows_no_later_roll(one: Game, other: Game, turn: Size) {
+  require turn < one.moves.size and turn < other.moves.size
+  require one.line == other.line and one.moves[..turn] == other.moves[..turn]
+  require one.seed.roll(turn) == other.seed.roll(turn)
+  claim advice_at(one, turn) == advice_at(other, turn)
+}
+
+// The bird advises just as it plays.
+pub proof fn the_bird_takes_its_own_advice(seed: Seed, turn: Size) {
+  claim if advice_at(birds_game(seed), turn) is some(advice) {
+    birds_game(seed).moves.get(turn) == advice.move
+  }
+}

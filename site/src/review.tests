@@ -21,6 +21,13 @@ test "a roll wastes only the squares that weren't wasted already" {
     == [0, 6, 4, 1, 0, 1, 0, 0, 1, 1, 0, 0, 0]
 }
 
+test "the advice is for the player's own worm, and there's none for a miss or after the end" {
+  game = fern_after(game_d)
+  expect birds_game(fern()).moves[1] == :write(46, 16)
+  expect advice_at(game, 1) == Effect { move: :write(66, 24), points: 1, wasted: 0 }
+  expect advice_at(game, 7) is none and advice_at(game, 12) is none
+}
+
 test "each roll of a drawn game agrees with one on paper" (luck: Int, style: Style, at: u8) {
   set_time_limit(120s)
   var game = Game(drawn_seed(luck))
@@ -33,6 +40,14 @@ test "each roll of a drawn game agrees with one on paper" (luck: Int, style: Sty
     points = after.score(game.line) - before.score(game.line)
     expect standing.game.sheet.numbers == after.entries
     expect standing.effect == Effect { move, points, wasted: after.wasted() - before.wasted() }
+    expect (advice_at(game, turn) is none) == (move is :miss)
+    if advice_at(game, turn) is some(advice) {
+      :write(number, step) = advice.move else panic("the bird advised a miss")
+      advised = before.plus(number, step)
+      expect before.choices(game.seed.roll(turn)).has((number, step))
+      expect advice.points == advised.score(game.line) - before.score(game.line)
+      expect advice.wasted == advised.wasted() - before.wasted()
+    }
   } else {
     expect standing.game == game and standing.effect is none
   }
