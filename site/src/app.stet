@@ -3,6 +3,8 @@ import widgets/tabs
 import widgets/toasts
 import ./board { Board }
 import ./ending { Ending }
+import ./game { Game }
+import ./going_over { GoingOver }
 import ./help { Primer }
 import ./keyboard
 import ./masthead { Masthead }
@@ -14,6 +16,9 @@ import ./tray { Tray }
 const config = site.Config { base: "./" }
 
 view Page() {
+  // This is kept here, since another tab can take the result off the page.
+  var gone_over: Game? = none
+
   <div class="garden light" on.keydown={keyboard.press(event)}>
     <Masthead/>
     <main>
@@ -24,12 +29,13 @@ view Page() {
         <Board game={session.game} pencil={session.pencil} on.pick={session.pick_square(value)}/>
       }
       <div class="side">
-        if session.game.is_over() { <Ending/> } else { <Tray/> }
+        if session.game.is_over() { <Ending on.go_over={@gone_over = session.game}/> } else { <Tray/> }
         <Scoreboard/>
         if not session.game.is_over() { <Primer/> }
         <p class="seed">"Seed " <b>{session.game.seed.name}</b></p>
       </div>
     </main>
+    if @gone_over is some(game) { <GoingOver game={game} on.close={@gone_over = none}/> }
     <toasts.ToastList/>
   </div>
 }

@@ -5,7 +5,7 @@ import ./game { miss_limit }
 import ./session
 import ./share { Share }
 
-pub view Ending() {
+pub view Ending(on.go_over) {
   var is_sharing = false
 
   live score = session.game.score()
@@ -40,6 +40,7 @@ pub view Ending() {
     >
       view label(player) { {player.label} }
     </tabs.Tabs>
+    <button on.click={on.go_over()}>"Go over it"</button>
     <button class="primary" on.click={@is_sharing = true}>"Challenge a friend"</button>
     <div class="pair">
       <button on.click={session.restart()}>"Same dice again"</button>

@@ -56,3 +56,23 @@ pub fn send_to_friend(tab: BrowserTab) -> BrowserTab {
   expect page.starts_with("http") and page.ends_with("/")
   open_tab("/?{query else ""}", browser: "friend")
 }
+
+pub fn dice_shown(tab: BrowserTab, within: Str) -> List<Int> {
+  List.filled_by(3, at => {
+    label = tab.name_of(css("{within} .die:nth-child({at + 1})"))
+    label.strip_prefix("A die showing ")?.to_int() else panic("a die says its face")
+  })
+}
+
+// These are for a game that's being gone over.
+pub fn go_to_roll(tab: BrowserTab, roll: Int) { tab.click(css(".rolls button", text: "{roll}")) }
+
+pub fn show_worm(tab: BrowserTab, label: Str) { tab.click(css(".whose button", text: label)) }
+
+pub fn said(tab: BrowserTab, class: Str) -> Text { tab.texts(css(".said.{class}")).join(" ") }
+
+pub fn past_worm(tab: BrowserTab) -> Text { tab.texts(css(".going-over .inked")).join(" ") }
+
+pub fn marked_in_review(tab: BrowserTab, class: Str) -> List<Step> {
+  all_steps().filter(step => tab.count(css("#past-square-{step}.{class}")) == 1)
+}

@@ -2,8 +2,8 @@ import icons { Icon }
 import widgets/dialog
 
 // A dialog with a title, and a button that closes it.
-pub view Popup(title: Str, children: view(), on.close) {
-  <dialog.Dialog class="popup" aria-label={title} on.close={on.close()}>
+pub view Popup(title: Str, children: view(), on.close, ...dialog) {
+  <dialog.Dialog class="popup" aria-label={title} on.close={on.close()} ...>
     <div class="stack">
       <div class="title">
         <h2>{title}</h2>

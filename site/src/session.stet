@@ -36,7 +36,7 @@ pub live ready_move: Move? = if @game.allows(:miss) { Move.miss } else { @pencil
 
 live you = Entrant { player: :you, game: @game }
 live bird = Entrant { player: :bird, game: birds_game(@seed) }
-live friend = friend_from(@seed, router.query("friend") else "", router.query("try") else "")
+pub live friend = friend_from(@seed, router.query("friend") else "", router.query("try") else "")
 pub live is_link_damaged = router.query("friend") is not none and @friend is none
 pub live rivals: List<Entrant> = if @friend is some(friend) { [friend, @bird] } else { [@bird] }
 pub live entrants = [@you] + @rivals

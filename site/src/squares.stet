@@ -1,28 +1,36 @@
 // The 25 squares, as buttons that lie over the drawing of the worm.
-import ./game { Game }
+import ./dice { Number }
+import ./game { Game, Move }
 import ./line { Step, all_steps, square_count }
 import ./pencil { Fit, Pencil, fit_of, range_text }
 import ./scoring { last_digit }
 import ./sheet { Sheet }
 
-pub view Squares(game: Game, pencil: Pencil, id_prefix: Literal, on.pick: Step) {
+// What's pointed out on a worm that's being gone over: the move that its player made with this
+// roll.
+pub data Marks { played: Move? }
+
+pub view Squares(game: Game, pencil: Pencil, marks: Marks?, id_prefix: Literal, on.pick: Step) {
   live preview = pencil.preview(game)
+  live is_in_play = marks is none and not game.is_over()
 
   for step in all_steps() {
     square = game.line.squares[step]
     fit = if pencil.number is some(number) { fit_of(game.sheet, number, step) } else { Fit.unfit }
     is_dead = game.sheet.is_dead(step)
     bonus = pencil.bonus_at(game, step)
+    is_played = number_at(marks?.played, step) is not none
     <button
       id="{id_prefix}-{step}"
       class="plain square {fit.name}"
       class.picked={pencil.step == step}
+      class.played={is_played}
       class.dead={is_dead}
       class.doomed={@preview.is_dead(step) and not is_dead}
       style.grid-row={square.row + 1}
       style.grid-column={square.column + 1}
       aria-label="Square {step + 1}, {description(game.sheet, step)}"
-      disabled={game.is_over()}
+      disabled={not @is_in_play}
       on.click={on.pick(step)}
     >
       if @preview.numbers[step] is some(number) {
@@ -33,12 +41,16 @@ pub view Squares(game: Game, pencil: Pencil, id_prefix: Literal, on.pick: Step) 
           {number}
         </span>
       } else {
-        text: Text = if game.is_over() { "" } else { hint(game.sheet, step) }
+        text: Text = if @is_in_play { hint(game.sheet, step) } else { "" }
         <span class="spot" class.two-words={text.has(' ')}>{text}</span>
       }
       if bonus > 0 { <span class="bonus">"+{bonus}"</span> }
     </button>
   }
+}
+
+fn number_at(move: Move?, step: Step) -> Number? {
+  if move is some(:write(number, target)) and target == step { number } else { none }
 }
 
 fn description(sheet: Sheet, step: Step) -> Text {

@@ -1,0 +1,102 @@
+// A finished game, roll by roll. It keeps its own copy of the games, which no other tab can change.
+import icons { Icon }
+import widgets/list_keys
+import ./board { Board }
+import ./commentary { Commentary }
+import ./contest { Player }
+import ./die { Die }
+import ./game { Game }
+import ./popup { Popup }
+import ./review { Review, standing_of }
+import ./session
+import ./squares { Marks }
+
+pub view GoingOver(game: Game, on.close) {
+  var review = Review(game, session.friend)
+  var turn: Size = 0
+  var shown_player = Player.you
+
+  live standings = @review.entrants().map(entrant => standing_of(entrant, @turn))
+  live shown = @standings.first_where(it => it.player == @shown_player) else panic("they played")
+  live roll = @review.own.seed.roll(@turn)
+
+  fn step(move: list_keys.Move) {
+    @turn = list_keys.item_after(move, @turn, @review.roll_count(), :stop, _ => true) else return
+  }
+
+  // With Alt or the like, an arrow is the browser's.
+  fn press(event: KeyEvent) {
+    if event.alt or event.ctrl or event.meta { return }
+    step(list_keys.move_for(event.key, :row) else return)
+    event.prevent_default()
+  }
+
+  <Popup title="Going over it" class="going-over" on.close={on.close()} on.keydown={press(event)}>
+    <div class="spread">
+      <div class="plot">
+        <Board
+          game={@shown.game}
+          marks={Marks { played: @shown.effect?.move }}
+          id_prefix="past-square"
+        />
+      </div>
+      <div class="notes">
+        <div class="stepper">
+          <button
+            class="icon"
+            aria-label="Previous roll"
+            aria-disabled={@turn == 0}
+            on.click={step(:previous)}
+          >
+            <Icon name={icons.chevron_left}/>
+          </button>
+          <h3>"Roll {@turn + 1} of {@review.roll_count()}"</h3>
+          <div class="dice">
+            <Die face={@roll.first}/>
+            <Die face={@roll.second}/>
+            <Die face={@roll.third}/>
+          </div>
+          <button
+            class="icon"
+            aria-label="Next roll"
+            aria-disabled={@turn + 1 == @review.roll_count()}
+            on.click={step(:next)}
+          >
+            <Icon name={icons.chevron_right}/>
+          </button>
+        </div>
+        <Rolls review={@review} turn={edit @turn}/>
+        <Commentary turn={@turn} roll={@roll} standings={@standings}/>
+        <div class="segmented whose" role="group" aria-label="Whose worm to see">
+          for standing in @standings {
+            <button
+              aria-pressed={standing.player == @shown_player}
+              on.click={@shown_player = standing.player}
+            >
+              {standing.player.label}
+            </button>
+          }
+        </div>
+      </div>
+    </div>
+  </Popup>
+}
+
+view Rolls(review: Review, edit turn: Size) {
+  live wastes = List.filled_by(review.roll_count(), at => review.wasted_at(at))
+
+  <div class="rolls" role="group" aria-label="Go to a roll">
+    for at, wasted in @wastes key at {
+      cost: Text = if wasted == 0 { "" } else { ", wasted {wasted.with_noun("square", "squares")}" }
+      <button
+        class="plain"
+        class.wasteful={wasted > 0}
+        aria-label="Roll {at + 1}{cost}"
+        aria-current={at == @turn}
+        on.click={@turn = at}
+      >
+        {at + 1}
+      </button>
+    }
+  </div>
+}

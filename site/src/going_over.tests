@@ -1,0 +1,103 @@
+import test_tabs { BrowserTab, css, open_tab }
+import ./playing {
+  dice_shown, go_to_roll, marked_in_review, open_saved, past_worm, play_moves, said, save_of,
+  show_worm,
+}
+import ./samples { friends_moves, game_b, game_d }
+
+with test_tabs
+
+fn go_over_d() -> BrowserTab {
+  tab = open_tab("/?seed=fern")
+  play_moves(tab, game_d)
+  tab.click("Go over it")
+  tab
+}
+
+fn go_over_b_with_friend() -> BrowserTab {
+  tab = open_tab("/?seed=fern&friend={friends_moves}&try=first")
+  play_moves(tab, game_b)
+  tab.click("Go over it")
+  tab
+}
+
+fn heading(tab: BrowserTab) -> Text { tab.texts(css(".stepper h3")).join("") }
+
+test "it opens on roll 1, and shows each roll's moves and the worm as it then stood" {
+  tab = go_over_d()
+  expect tab.texts(css(".wasteful")) == ["2", "3", "4", "6", "9", "10"]
+  expect tab.name_of(css(".wasteful", text: "2")) == "Roll 2, wasted 6 squares"
+  expect heading(tab) == "Roll 1 of 20" and dice_shown(tab, "dialog") == [4, 3, 5]
+  expect said(tab, "bird")
+    == "Early bird wrote 35 in square 12, which scored 1 point and wasted no squares. Score 1, 0 misses."
+
+  tab.click("Next roll")
+  expect said(tab, "you")
+    == "You wrote 64 in square 17, which scored 1 point and wasted 6 squares. Score 2, 0 misses."
+  expect said(tab, "bird").starts_with("Early bird wrote 46 in square 17, ")
+  tab.click("Next roll")
+  expect past_worm(tab) == "16 34 64" and marked_in_review(tab, "dead").is_empty()
+  expect marked_in_review(tab, "played") == [9] and tab.count(css(".square:enabled")) == 0
+  tab.click("Next roll")
+  expect marked_in_review(tab, "dead") == [18, 19, 20, 21, 22, 23, 24]
+  tab.click("Previous roll")
+  expect heading(tab) == "Roll 3 of 20" and tab.texts(css(".rolls [aria-current=true]")) == ["3"]
+}
+
+test "a miss and a finished game are shown as such, and nothing is saved" {
+  tab = open_tab("/?seed=fern")
+  play_moves(tab, game_d)
+  saved = tab.stored(:local, "wriggle-journal")
+  tab.click("Go over it")
+  go_to_roll(tab, 8)
+  expect said(tab, "you") == "You missed, for no points and no waste. Score 7, 1 miss."
+  expect said(tab, "bird")
+    == "Early bird wrote 45 in square 15, which scored 3 points and wasted 1 square. Score 10, 0 misses."
+  expect marked_in_review(tab, "played").is_empty()
+  go_to_roll(tab, 12)
+  expect said(tab, "you") == "You missed, for no points and no waste. Score 9, 3 misses."
+  go_to_roll(tab, 13)
+  expect said(tab, "you") == "You finished earlier. Score 9, 3 misses."
+  expect past_worm(tab) == "13 14 16 31 32 34 42 64 66"
+  go_to_roll(tab, 20)
+  tab.click("Close")
+  expect tab.stored(:local, "wriggle-journal") == saved and tab.count(css("dialog")) == 0
+}
+
+test "a friend's game is gone over too, and their worm stays chosen" {
+  tab = go_over_b_with_friend()
+  show_worm(tab, "Friend")
+  tab.press("right")
+  tab.press("right")
+  expect said(tab, "you")
+    == "You wrote 61 in square 2, which scored 1 point and wasted 2 squares. Score 3, 0 misses."
+  expect said(tab, "friend")
+    == "Friend wrote 14 in square 2, which scored 6 points and wasted no squares. Score 8, 0 misses."
+  expect past_worm(tab) == "14 53 64" and marked_in_review(tab, "played") == [1]
+  go_to_roll(tab, 21)
+  expect heading(tab) == "Roll 21 of 25" and said(tab, "friend").contains("Score 46,")
+  expect said(tab, "bird") == "Early bird finished earlier. Score 37, 3 misses."
+  show_worm(tab, "Early bird")
+  expect past_worm(tab) == "13 14 15 21 31 32 34 35 42 45 46 51 53 61 63 64 66"
+}
+
+test "an unfinished game can't be gone over" {
+  tab = open_saved("fern", save_of("fern", "54a"))
+  expect not tab.is_visible("Go over it")
+  play_moves(tab, [:write(66, 1)])
+  expect tab.is_visible("Go over it")
+}
+
+test "it stays on its game when another tab begins the next, and its keys don't reach that" {
+  tab = go_over_d()
+  other = open_tab("/?seed=fern")
+  other.click("Same dice again")
+  play_moves(other, [:write(43, 0), :write(46, 24)])
+  saved = tab.stored(:local, "wriggle-journal")
+  for key in ["right", "m", "down", "right"] { tab.press(key) }
+
+  expect past_worm(tab) == "16 34 64"
+  tab.press("escape")
+  expect tab.is_visible("Take the miss") and tab.count(css("dialog, .picked")) == 0
+  expect tab.stored(:local, "wriggle-journal") == saved
+}
