@@ -4,3 +4,4 @@
 .you { --lane: var(--berry); }
 .friend { --lane: #4f9139; }
 .bird { --lane: #3d7fc1; }
+.tip { --lane: #1c5a99; border-left-style: dashed; color: var(--lane); }

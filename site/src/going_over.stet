@@ -7,7 +7,7 @@ import ./contest { Player }
 import ./die { Die }
 import ./game { Game }
 import ./popup { Popup }
-import ./review { Review, standing_of }
+import ./review { Review, advice_at, standing_of }
 import ./session
 import ./squares { Marks }
 
@@ -19,6 +19,11 @@ pub view GoingOver(game: Game, on.close) {
   live standings = @review.entrants().map(entrant => standing_of(entrant, @turn))
   live shown = @standings.first_where(it => it.player == @shown_player) else panic("they played")
   live roll = @review.own.seed.roll(@turn)
+  live advice = advice_at(@review.own, @turn)
+  live marks = Marks {
+    played: @shown.effect?.move,
+    advised: if @shown_player == :you { @advice?.move } else { none },
+  }
 
   fn step(move: list_keys.Move) {
     @turn = list_keys.item_after(move, @turn, @review.roll_count(), :stop, _ => true) else return
@@ -33,13 +38,7 @@ pub view GoingOver(game: Game, on.close) {
 
   <Popup title="Going over it" class="going-over" on.close={on.close()} on.keydown={press(event)}>
     <div class="spread">
-      <div class="plot">
-        <Board
-          game={@shown.game}
-          marks={Marks { played: @shown.effect?.move }}
-          id_prefix="past-square"
-        />
-      </div>
+      <div class="plot"><Board game={@shown.game} marks={@marks} id_prefix="past-square"/></div>
       <div class="notes">
         <div class="stepper">
           <button
@@ -66,7 +65,7 @@ pub view GoingOver(game: Game, on.close) {
           </button>
         </div>
         <Rolls review={@review} turn={edit @turn}/>
-        <Commentary turn={@turn} roll={@roll} standings={@standings}/>
+        <Commentary turn={@turn} roll={@roll} standings={@standings} advice={@advice}/>
         <div class="segmented whose" role="group" aria-label="Whose worm to see">
           for standing in @standings {
             <button

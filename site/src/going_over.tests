@@ -44,6 +44,44 @@ test "it opens on roll 1, and shows each roll's moves and the worm as it then st
   expect heading(tab) == "Roll 3 of 20" and tab.texts(css(".rolls [aria-current=true]")) == ["3"]
 }
 
+test "the advice is for my worm, and is marked on it alone" {
+  tab = go_over_d()
+  expect said(tab, "tip")
+    == "Advice: the bird would write 35 in square 12, which scores 1 point and wastes no squares."
+
+  tab.click("Next roll")
+  advice =
+    "Advice: the bird would write 66 in square 25, which scores 1 point and wastes no squares."
+  expect said(tab, "tip") == advice and marked_in_review(tab, "advised") == [24]
+  expect tab.texts(css("#past-square-24")) == ["66"] and past_worm(tab) == "34 64"
+  show_worm(tab, "Early bird")
+  expect said(tab, "tip") == advice and marked_in_review(tab, "advised").is_empty()
+  show_worm(tab, "You")
+  for roll in [8, 13] {
+    go_to_roll(tab, roll)
+    expect said(tab, "tip") == "" and marked_in_review(tab, "advised").is_empty()
+  }
+}
+
+test "the advice says when it's my own move, and a screen reader gets it with every move" {
+  tab = go_over_b_with_friend()
+  tab.click("Next roll")
+  expect said(tab, "tip")
+    .starts_with("Advice: the bird would make your own move, 66 in square 25, ")
+  expect marked_in_review(tab, "advised") == [24] and marked_in_review(tab, "played") == [24]
+  tab.click("Next roll")
+  expect said(tab, "tip")
+    == "Advice: the bird would write 64 in square 20, which scores 6 points and wastes no squares."
+
+  expect tab.texts(css("dialog [role=status] p")) == [
+    "Roll 3 was 1, 6, 4.",
+    said(tab, "you"),
+    said(tab, "tip"),
+    said(tab, "friend"),
+    said(tab, "bird"),
+  ]
+}
+
 test "a miss and a finished game are shown as such, and nothing is saved" {
   tab = open_tab("/?seed=fern")
   play_moves(tab, game_d)

@@ -48,9 +48,11 @@
 
 .picked .spot { scale: 1.12; box-shadow: 0 0 0 0.6cqw white, 0 1cqw 2cqw #0008; }
 .played .spot { scale: 1.15; box-shadow: 0 0 0 0.8cqw white, 0 0 0 1.8cqw var(--berry); }
+.advised .spot { outline: 0.9cqw dashed #1c5a99; outline-offset: 0.3cqw; }
+.advised.played .spot { outline-offset: 1.9cqw; }
 .square:focus-visible .spot { outline: 0.7cqw solid #123f9e; outline-offset: 0.5cqw; }
 
-.bonus {
+.bonus, .birds-number {
   position: absolute;
   top: 12%;
   right: 10%;
@@ -63,6 +65,8 @@
   font-weight: 800;
   line-height: 1.1;
 }
+
+.birds-number { top: auto; right: 0; bottom: 2%; border-color: white; background: #1c5a99; color: white; font-size: max(3.4cqw, 12px); }
 
 @media (hover: hover) {
   .square:enabled:not(.dead):hover .spot:not(.inked) { scale: 1.12; }

@@ -6,9 +6,8 @@ import ./pencil { Fit, Pencil, fit_of, range_text }
 import ./scoring { last_digit }
 import ./sheet { Sheet }
 
-// What's pointed out on a worm that's being gone over: the move that its player made with this
-// roll.
-pub data Marks { played: Move? }
+// What's pointed out on a worm that's being gone over: a move, and the bird's advice on it.
+pub data Marks { played: Move?, advised: Move? }
 
 pub view Squares(game: Game, pencil: Pencil, marks: Marks?, id_prefix: Literal, on.pick: Step) {
   live preview = pencil.preview(game)
@@ -20,11 +19,13 @@ pub view Squares(game: Game, pencil: Pencil, marks: Marks?, id_prefix: Literal, 
     is_dead = game.sheet.is_dead(step)
     bonus = pencil.bonus_at(game, step)
     is_played = number_at(marks?.played, step) is not none
+    advised = number_at(marks?.advised, step)
     <button
       id="{id_prefix}-{step}"
       class="plain square {fit.name}"
       class.picked={pencil.step == step}
       class.played={is_played}
+      class.advised={advised is not none}
       class.dead={is_dead}
       class.doomed={@preview.is_dead(step) and not is_dead}
       style.grid-row={square.row + 1}
@@ -44,6 +45,7 @@ pub view Squares(game: Game, pencil: Pencil, marks: Marks?, id_prefix: Literal, 
         text: Text = if @is_in_play { hint(game.sheet, step) } else { "" }
         <span class="spot" class.two-words={text.has(' ')}>{text}</span>
       }
+      if advised is some(number) { <span class="birds-number">{number}</span> }
       if bonus > 0 { <span class="bonus">"+{bonus}"</span> }
     </button>
   }
