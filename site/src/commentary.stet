@@ -4,7 +4,7 @@ import ./effect { Effect }
 import ./review { Standing }
 
 pub view Commentary(turn: Size, roll: Roll, standings: [Standing], advice: Effect?) {
-  <div class="commentary" role="status" tabindex="-1" autofocus>
+  <div id="commentary" role="status">
     <p class="sr-only">"Roll {turn + 1} was {roll.first}, {roll.second}, {roll.third}."</p>
     for standing in standings {
       <p class="said {standing.player.name}"><b>{standing.player.label}</b> " {account(standing)}"</p>

@@ -40,7 +40,14 @@ pub view GoingOver(game: Game, on.close) {
     <div class="spread">
       <div class="plot"><Board game={@shown.game} marks={@marks} id_prefix="past-square"/></div>
       <div class="notes">
-        <div class="stepper">
+        <div
+          class="stepper"
+          role="group"
+          aria-label="Rolls"
+          aria-describedby="commentary"
+          tabindex="-1"
+          autofocus
+        >
           <button
             class="icon"
             aria-label="Previous roll"
@@ -64,7 +71,6 @@ pub view GoingOver(game: Game, on.close) {
             <Icon name={icons.chevron_right}/>
           </button>
         </div>
-        <Rolls review={@review} turn={edit @turn}/>
         <Commentary turn={@turn} roll={@roll} standings={@standings} advice={@advice}/>
         <div class="segmented whose" role="group" aria-label="Whose worm to see">
           for standing in @standings {
@@ -76,6 +82,7 @@ pub view GoingOver(game: Game, on.close) {
             </button>
           }
         </div>
+        <Rolls review={@review} turn={edit @turn}/>
       </div>
     </div>
   </Popup>

@@ -1,7 +1,7 @@
 import test_tabs { BrowserTab, css, open_tab }
 import ./playing {
-  dice_shown, go_to_roll, marked_in_review, open_saved, past_worm, play_moves, said, save_of,
-  show_worm,
+  dice_shown, go_to_roll, is_in_view, marked_in_review, open_saved, past_worm, play_moves, said,
+  save_of, show_worm,
 }
 import ./samples { friends_moves, game_b, game_d }
 
@@ -117,6 +117,47 @@ test "a friend's game is gone over too, and their worm stays chosen" {
   expect said(tab, "bird") == "Early bird finished earlier. Score 37, 3 misses."
   show_worm(tab, "Early bird")
   expect past_worm(tab) == "13 14 15 21 31 32 34 35 42 45 46 51 53 61 63 64 66"
+}
+
+fn expect_roll_in_view(tab: BrowserTab) {
+  for part in [".board", ".dice", ".said.you", ".stepper button"] {
+    expect tab.count(css(".going-over {part}")) > 0
+  }
+
+  expect is_in_view(tab, ".going-over :is(.board, .dice, .you, .tip, .stepper button)", 375, 667)
+  expect not tab.overflows_horizontally(css("dialog"))
+}
+
+test "on a phone, by keys alone, all that a roll needs is in view, and the arrows stop at the ends" {
+  set_time_limit(120s)
+  tab = open_tab("/?seed=fern&friend={friends_moves}&try=first")
+  tab.resize(375, 667)
+  play_moves(tab, game_d)
+  for key in ["tab", "tab", "enter", "left"] { tab.press(key) }
+
+  for roll in 1..=25 {
+    expect heading(tab) == "Roll {roll} of 25"
+    expect_roll_in_view(tab)
+    tab.press("right")
+  }
+
+  expect heading(tab) == "Roll 25 of 25"
+  tab.press("escape")
+  expect tab.texts(css(".total")) == ["9 points"] and tab.is_focused("Go over it")
+}
+
+// The squares are disabled buttons, which can't take the focus.
+test "after a press on the worm, the arrows still step, and no key reaches the game behind" {
+  tab = go_over_d()
+  tab.store(:local, "wriggle-journal", save_of("fern", "43a46y"))
+  board = tab.bounding_box(css("dialog .board"))
+  tab.point_at(css("dialog .board"), board.width / 2.0, board.height / 2.0)
+  tab.pointer_down()
+  tab.pointer_up()
+  for key in ["m", "right", "alt+right"] { tab.press(key) }
+
+  expect heading(tab) == "Roll 2 of 20"
+  expect tab.stored(:local, "wriggle-journal") == save_of("fern", "43a46y")
 }
 
 test "an unfinished game can't be gone over" {

@@ -47,7 +47,7 @@
 .dead .spot { background: repeating-linear-gradient(135deg, #6f5c5c 0 0.9cqw, #8d7a78 0 1.8cqw) border-box; }
 
 .picked .spot { scale: 1.12; box-shadow: 0 0 0 0.6cqw white, 0 1cqw 2cqw #0008; }
-.played .spot { scale: 1.15; box-shadow: 0 0 0 0.8cqw white, 0 0 0 1.8cqw var(--berry); }
+.played .spot { scale: 1.15; box-shadow: 0 0 0 0.8cqw white, 0 0 0 1.5cqw var(--ink); }
 .advised .spot { outline: 0.9cqw dashed #1c5a99; outline-offset: 0.3cqw; }
 .advised.played .spot { outline-offset: 1.9cqw; }
 .square:focus-visible .spot { outline: 0.7cqw solid #123f9e; outline-offset: 0.5cqw; }
