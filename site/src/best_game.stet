@@ -1,15 +1,22 @@
-// A seed's best game, to look at and to challenge a friend with.
+// A seed's best game, to look at, to go over and to challenge a friend with.
 import ./board { Board }
+import ./going_over { GoingOver }
 import ./popup { Popup }
 import ./share { ShareLink }
 import ./tries { Try }
 
 pub view BestGame(best: Try, on.close) {
+  var is_going_over = false
+
   <Popup title="Best game" on.close={on.close()}>
     <p class="best-score">
       <b>{best.game.score().total().with_noun("point", "points")}</b> " on {best.game.seed.name}"
     </p>
     <div class="plot"><Board game={best.game} id_prefix="best-square"/></div>
     <ShareLink played={best}/>
+    <button on.click={@is_going_over = true}>"Go over it"</button>
   </Popup>
+  if @is_going_over {
+    <GoingOver game={best.game} on.close={@is_going_over = false}/>
+  }
 }

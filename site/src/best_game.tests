@@ -1,6 +1,9 @@
 import test_tabs { BrowserTab, css, open_tab }
-import ./playing { inked, is_in_view, open_saved, play_moves, send_to_friend }
-import ./samples { game_a, game_b, game_c }
+import ./playing {
+  click_square, go_to_roll, inked, is_in_view, open_saved, past_worm, play_moves, said,
+  send_to_friend,
+}
+import ./samples { friends_moves, game_a, game_b, game_c }
 
 with test_tabs
 
@@ -102,6 +105,36 @@ test "on a phone, another seed's best game is all in view, and its link is to th
   tab.resize(375, 667)
   view_best(tab)
   expect is_in_view(tab, ".best-score, dialog .board, dialog .kind, dialog .primary", 375, 667)
+  expect is_in_view(tab, "dialog .stack > button", 375, 667) and tab.is_visible("Go over it")
   expect tab.value("Link").ends_with("/?seed=fern&friend=54a66b&try=first")
   expect tab.address() == "/?seed=newt"
+}
+
+test "the best game is gone over with the page's friend, and no key reaches the try in play" {
+  tab = open_tab("/?seed=fern&friend={friends_moves}")
+  play_moves(tab, game_b)
+  tab.click("Same dice again")
+  play_moves(tab, [:write(43, 0), :write(46, 24)])
+  click_square(tab, 5)
+  saved = tab.stored(:local, "wriggle-journal")
+  view_best(tab)
+  tab.click("Go over it")
+  for key in ["m", "right", "down", "right"] { tab.press(key) }
+
+  expect past_worm(tab) == "54 61 66" and said(tab, "friend").starts_with("Friend wrote 14 ")
+  tab.press("escape")
+  expect past_worm(tab) == "" and best_shown(tab).starts_with("4 points on fern")
+  expect tab.count(css("#square-5.picked")) == 1 and tab.stored(:local, "wriggle-journal") == saved
+}
+
+test "it stays on its game when another tab plays a better one" {
+  tab = open_saved("newt", `{"entries":[{"seed":"fern","moves":"54a66b","best":2}]}`)
+  view_best(tab)
+  tab.click("Go over it")
+  other = open_tab("/?seed=fern")
+  other.click("Same dice again")
+  play_moves(other, game_b)
+  go_to_roll(tab, 4)
+  expect past_worm(tab) == "54 66"
+    and said(tab, "you") == "You finished earlier. Score 2, 0 misses."
 }
