@@ -119,6 +119,37 @@ pub fn Journal.restart(edit self, seen: Game) {
   if game == seen and game.is_over() { @record(Game(seen.seed), TryKind.replay) }
 }
 
+// Whether the seed has an unfinished game with any move in it.
+pub fn Journal.is_under_way(self, seed: Seed) -> Bool {
+  game = @game_for(seed)
+  not game.is_over() and not game.moves.is_empty()
+}
+
+// Begins a replay with the moves that `earlier` made before this turn. Returns false if it can't.
+pub fn Journal.play_on(edit self, earlier: Game, turn: Size) -> Bool {
+  spec latest = (old self).game_for(earlier.seed)
+  claim result == (turn < earlier.moves.size and (latest.is_over() or latest.moves.is_empty()))
+  claim if not result { identical(self, old self) }
+  claim if result and @latest_try(earlier.seed) returns begun {
+    begun.game.moves == earlier.moves[..turn] and not begun.game.is_over() and begun.kind == :replay
+  }
+
+  // It loses no best game, and no move of an unfinished game on any seed.
+  claim every seed: Seed { keeps_the_best(old self, self, seed) }
+  claim every seed: Seed {
+    was = (old self).game_for(seed)
+    was.is_over() or @game_for(seed).moves.starts_with(was.moves)
+  }
+
+  claim every seed: Seed {
+    seed == earlier.seed or @entry_for(seed) == (old self).entry_for(seed)
+  }
+
+  if turn >= earlier.moves.size or @is_under_way(earlier.seed) { return false }
+  @record(earlier.after(turn), TryKind.replay)
+  true
+}
+
 fn Journal.record(edit self, game: Game, kind: TryKind?) {
   // No save takes a move out of a game that's still being played.
   proved require @game_for(game.seed).is_over()

@@ -1,5 +1,5 @@
 import ./paper { drawn_moves, drawn_seed, paper_after }
-import ./samples { fern, fern_after, game_a, game_b, game_c, short_game }
+import ./samples { fern, fern_after, game_a, game_b, game_c, game_d, short_game }
 
 fn play_all(edit journal: Journal, moves: [Move]) {
   for move in moves { journal.play(journal.game_for(fern()), move) }
@@ -74,6 +74,30 @@ test "a damaged game starts again, as a replay" {
   expect journal.game_for(fern()) == Game(fern())
   play_all(edit journal, game_a)
   expect journal.latest_try(fern()) == try_of(game_a, TryKind.replay)
+}
+
+test "playing on begins a replay with the moves before that roll, and keeps the best game" {
+  (turn, kind) = (each(0..12), each(none, some(TryKind.first)))
+  moves = transcript.write(fern_after(game_d))
+  var journal = Journal { entries: [Entry { seed: "fern", moves, kind, best: 9 }] }
+  expect journal.play_on(fern_after(game_d), turn)
+  expect journal.latest_try(fern()) == try_of(game_d[..turn], TryKind.replay)
+  expect journal.best_try(fern()) == try_of(game_d, kind)
+}
+
+test "there's no playing on from a roll that the game didn't use" {
+  var journal = Journal {}
+  expect not journal.play_on(fern_after(game_b), each(4, 5)) and journal == Journal {}
+}
+
+test "any move in an unfinished game stops playing on, even one that the new game would have" {
+  var journal = Journal {}
+  play_all(edit journal, game_b)
+  made = each(0..4)
+  play_again(edit journal, game_b[..made])
+  before = copy journal
+  expect journal.play_on(fern_after(game_b), 3) == (made == 0)
+  expect (journal == before) == (made > 0)
 }
 
 // With only three seeds, tries often share one.
