@@ -29,13 +29,19 @@ view Page() {
         <Board game={session.game} pencil={session.pencil} on.pick={session.pick_square(value)}/>
       }
       <div class="side">
-        if session.game.is_over() { <Ending on.go_over={@gone_over = session.game}/> } else { <Tray/> }
+        if session.game.is_over() {
+          <Ending on.go_over={@gone_over = session.game}/>
+        } else {
+          <Tray/>
+        }
         <Scoreboard/>
         if not session.game.is_over() { <Primer/> }
         <p class="seed">"Seed " <b>{session.game.seed.name}</b></p>
       </div>
     </main>
-    if @gone_over is some(game) { <GoingOver game={game} on.close={@gone_over = none}/> }
+    if @gone_over is some(game) {
+      <GoingOver game={game} on.close={@gone_over = none} on.play_on={@gone_over = none}/>
+    }
     <toasts.ToastList/>
   </div>
 }

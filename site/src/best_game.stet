@@ -5,7 +5,7 @@ import ./popup { Popup }
 import ./share { ShareLink }
 import ./tries { Try }
 
-pub view BestGame(best: Try, on.close) {
+pub view BestGame(best: Try, on.close, on.play_on) {
   var is_going_over = false
 
   <Popup title="Best game" on.close={on.close()}>
@@ -17,6 +17,6 @@ pub view BestGame(best: Try, on.close) {
     <button on.click={@is_going_over = true}>"Go over it"</button>
   </Popup>
   if @is_going_over {
-    <GoingOver game={best.game} on.close={@is_going_over = false}/>
+    <GoingOver game={best.game} on.close={@is_going_over = false} on.play_on={on.play_on()}/>
   }
 }

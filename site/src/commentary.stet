@@ -7,7 +7,9 @@ pub view Commentary(turn: Size, roll: Roll, standings: [Standing], advice: Effec
   <div id="commentary" role="status">
     <p class="sr-only">"Roll {turn + 1} was {roll.first}, {roll.second}, {roll.third}."</p>
     for standing in standings {
-      <p class="said {standing.player.name}"><b>{standing.player.label}</b> " {account(standing)}"</p>
+      <p class="said {standing.player.name}">
+        <b>{standing.player.label}</b> " {account(standing)}"
+      </p>
       if standing.player == :you and advice is some(advised) {
         <p class="said tip"><b>"Advice:"</b> " {advice_text(advised, standing)}"</p>
       }
@@ -25,9 +27,9 @@ fn account(standing: Standing) -> Text {
 }
 
 fn advice_text(advice: Effect, own: Standing) -> Text {
-  choice = if own.effect?.move == advice.move { "make your own move," } else { "write" }
+  choice = if own.effect?.move == advice.move { "your own move," } else { "the bird would write" }
   outcome = "scores {advice.points_text()} and wastes {advice.waste_text()}"
-  "the bird would {choice} {placing(advice)}, which {outcome}."
+  "{choice} {placing(advice)}, which {outcome}."
 }
 
 fn placing(effect: Effect) -> Text {

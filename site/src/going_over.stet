@@ -11,7 +11,7 @@ import ./review { Review, advice_at, standing_of }
 import ./session
 import ./squares { Marks }
 
-pub view GoingOver(game: Game, on.close) {
+pub view GoingOver(game: Game, on.close, on.play_on) {
   var review = Review(game, session.friend)
   var turn: Size = 0
   var shown_player = Player.you
@@ -23,6 +23,14 @@ pub view GoingOver(game: Game, on.close) {
   live marks = Marks {
     played: @shown.effect?.move,
     advised: if @shown_player == :you { @advice?.move } else { none },
+  }
+
+  live is_own_roll = @turn < @review.own.moves.size
+  live is_under_way = session.is_under_way(@review.own.seed)
+  live can_play_on = @is_own_roll and not @is_under_way
+
+  fn play_on() {
+    if @can_play_on and session.play_on(@review, @turn) { on.play_on() }
   }
 
   fn step(move: list_keys.Move) {
@@ -72,20 +80,35 @@ pub view GoingOver(game: Game, on.close) {
           </button>
         </div>
         <Commentary turn={@turn} roll={@roll} standings={@standings} advice={@advice}/>
-        <div class="segmented whose" role="group" aria-label="Whose worm to see">
-          for standing in @standings {
-            <button
-              aria-pressed={standing.player == @shown_player}
-              on.click={@shown_player = standing.player}
-            >
-              {standing.player.label}
-            </button>
+        <div class="choices">
+          if @is_under_way {
+            <p id="obstacle" class="alert warning" role="alert">
+              "You have an unfinished game on this seed. To play on, finish that game first."
+            </p>
           }
+          <WormChoice players={@standings.map(it => it.player)} chosen={edit @shown_player}/>
+          <button
+            class="primary"
+            aria-disabled={not @can_play_on}
+            aria-describedby="obstacle"
+            on.click={play_on()}
+          >
+            "Play on from here"
+          </button>
         </div>
         <Rolls review={@review} turn={edit @turn}/>
       </div>
     </div>
   </Popup>
+}
+
+// These aren't tabs, which would take the arrow keys for themselves.
+view WormChoice(players: [Player], edit chosen: Player) {
+  <div class="segmented whose" role="group" aria-label="Whose worm to see">
+    for player in players {
+      <button aria-pressed={player == @chosen} on.click={@chosen = player}>{player.label}</button>
+    }
+  </div>
 }
 
 view Rolls(review: Review, edit turn: Size) {

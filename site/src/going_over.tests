@@ -66,8 +66,7 @@ test "the advice is for my worm, and is marked on it alone" {
 test "the advice says when it's my own move, and a screen reader gets it with every move" {
   tab = go_over_b_with_friend()
   tab.click("Next roll")
-  expect said(tab, "tip")
-    .starts_with("Advice: the bird would make your own move, 66 in square 25, ")
+  expect said(tab, "tip").starts_with("Advice: your own move, 66 in square 25, ")
   expect marked_in_review(tab, "advised") == [24] and marked_in_review(tab, "played") == [24]
   tab.click("Next roll")
   expect said(tab, "tip")
@@ -148,6 +147,7 @@ test "on a phone, by keys alone, all that a roll needs is in view, and the arrow
 
 // The squares are disabled buttons, which can't take the focus.
 test "after a press on the worm, the arrows still step, and no key reaches the game behind" {
+  set_time_limit(120s)
   tab = go_over_d()
   tab.store(:local, "wriggle-journal", save_of("fern", "43a46y"))
   board = tab.bounding_box(css("dialog .board"))

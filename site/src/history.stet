@@ -50,5 +50,7 @@ pub view History(on.close) {
       <p class="empty">"Once you write a number, your game will be kept here."</p>
     }
   </Popup>
-  if @shown is some(best) { <BestGame best={best} on.close={@shown = none}/> }
+  if @shown is some(best) {
+    <BestGame best={best} on.close={@shown = none} on.play_on={on.close()}/>
+  }
 }

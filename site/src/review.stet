@@ -3,7 +3,9 @@ import ./bird { best_move, birds_game }
 import ./contest { Entrant, Player }
 import ./effect { Effect, effect_of, is_effect }
 import ./game { Game }
+import ./invitation { Invitation }
 import ./seed { Seed }
+import ./tries { Try }
 
 pub type Review { pub readonly own: Game, pub readonly friend: Entrant?, bird: Game }
   // Everyone played the same dice.
@@ -22,6 +24,12 @@ pub fn Review.new(own: Game, friend: Entrant?) -> Review {
 pub fn Review.entrants(self) -> List<Entrant> {
   (you, bird) = (Entrant { player: :you, game: @own }, Entrant { player: :bird, game: @bird })
   if @friend is some(friend) { [you, friend, bird] } else { [you, bird] }
+}
+
+// The link to this race: its seed, and the friend's game if there is one.
+pub fn Review.invitation(self) -> Invitation {
+  friend = @friend else return Invitation { seed: @own.seed }
+  Invitation.to_race(Try { game: friend.game, kind: friend.kind })
 }
 
 // It runs to the last roll that any player used.

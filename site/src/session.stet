@@ -12,6 +12,7 @@ import ./invitation { Invitation }
 import ./journal { Journal, names_seed }
 import ./line { Step }
 import ./pencil { Pencil }
+import ./review { Review }
 import ./seed { Seed }
 import ./tries { Try }
 
@@ -94,4 +95,14 @@ fn may_have_played(chosen: Seed) -> Bool {
 pub fn restart() {
   seen = @game
   @journal.change(it => it.restart(seen))
+}
+
+pub fn is_under_way(chosen: Seed) -> Bool { @journal.value.is_under_way(chosen) }
+
+// Returns false if it's refused, as when another tab has just moved.
+pub fn play_on(review: Review, turn: Size) -> Bool {
+  if not @journal.change(it => it.play_on(review.own, turn)) { return false }
+  if review.own.seed != @seed { router.push(review.invitation().href()) }
+  Window.scroll("html", 0, 0)
+  true
 }

@@ -66,7 +66,7 @@
   line-height: 1.1;
 }
 
-.birds-number { top: auto; right: 0; bottom: 2%; border-color: white; background: #1c5a99; color: white; font-size: max(3.4cqw, 12px); }
+.birds-number { top: auto; right: -6%; bottom: -8%; z-index: 1; border-color: white; background: #1c5a99; color: white; font-size: max(3.4cqw, 12px); }
 
 @media (hover: hover) {
   .square:enabled:not(.dead):hover .spot:not(.inked) { scale: 1.12; }
