@@ -33,7 +33,8 @@ pub fn press(event: KeyEvent) {
     :steer(down, across) => steer(down, across)
     // A key that's held would go on to take misses that nobody had seen.
     :miss => if not event.repeat { session.play(:miss) }
-    :rub_out => session.rub_out()
+    // An Escape that's held may have been meant for a dialog, which it has closed.
+    :rub_out => if not event.repeat { session.rub_out() }
   }
 }
 

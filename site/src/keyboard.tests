@@ -117,3 +117,13 @@ test "an arrow that's held goes on steering" {
   hold(tab, "left")
   expect steps_marked(tab, "picked") == [14]
 }
+
+test "an Escape that's held on from going over a game doesn't rub out the pencil" {
+  best = `"best":2,"earlier_best":{"moves":"54a66b"}`
+  tab = open_saved("fern", `{"entries":[{"seed":"fern","moves":"",` + best + `}]}`)
+  click_square(tab, 5)
+  for label in ["My games", "View the best game on fern", "Go over it"] { tab.click(label) }
+
+  hold(tab, "escape")
+  expect not tab.is_visible("Going over it") and steps_marked(tab, "picked") == [5]
+}
