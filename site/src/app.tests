@@ -21,6 +21,7 @@ test "the first screen has the rules in brief, and a button gives the rest" {
   expect tab.count(css(".primer li")) == 3
   tab.click("How to play")
   expect tab.is_visible("Bridge the bends.")
+  expect tab.is_visible("Go over it") and tab.is_visible("Play on from here")
   tab.click("Close")
   expect not tab.is_visible("Bridge the bends.")
 }

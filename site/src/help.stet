@@ -35,6 +35,17 @@ pub view Help(on.close) {
       </dd>
     </dl>
     <p>"The early bird plays the same dice, and doesn't peek ahead. Don't let it get the worm."</p>
+    <p>
+      <b>"Go over it"</b>
+      " steps through a finished game, from its result or from My games. Each roll shows everyone's "
+      "move, and what the bird would have written on your worm. Rolls on which you wasted squares "
+      "stand out. Step with the buttons or the left and right arrows, and leave with Escape."
+    </p>
+    <p>
+      <b>"Play on from here"</b>
+      " begins a replay with your moves before that roll, and keeps your best game. If you have an "
+      "unfinished game on that seed, finish it first."
+    </p>
     <p class="muted wide-only">
       "With keys, type a number, steer with the arrows, and press " <KeyCaps keys="enter"/> ". "
       <KeyCaps keys="m"/> " takes a miss, and " <KeyCaps keys="escape"/> " clears your choice."
