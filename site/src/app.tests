@@ -77,3 +77,10 @@ test "nothing that's done at random breaks the page" {
   set_time_limit(120s)
   open_tab("/?seed=fern&friend=53a66b").run_random_steps(80)
 }
+
+test "nothing that's done at random breaks going over a game" {
+  set_time_limit(120s)
+  tab = open_saved("fern", save_of("fern", "54a66y61b65c"))
+  tab.click("Go over it")
+  tab.run_random_steps(40)
+}

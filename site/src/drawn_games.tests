@@ -1,13 +1,13 @@
 // Games that are drawn at random and played on the page, which has to agree with the model.
-import json
-import test_tabs { BrowserTab, css, open_blank_tab, open_tab }
+import test_tabs { BrowserTab, css, open_tab }
 import ./bird { birds_game }
 import ./dice { Number, Roll }
 import ./game { Game, Move }
-import ./journal { Entry, Journal }
 import ./line { Line, Step }
 import ./paper { Paper, Style, crossings, drawn_moves, drawn_seed, paper_after, spelled_by, steps }
-import ./playing { click_square, steps_marked }
+import ./playing {
+  click_square, dice_shown, go_to_roll, open_saved, said, save_of, show_worm, steps_marked,
+}
 import ./seed { Seed }
 import ./transcript
 
@@ -31,18 +31,67 @@ test "the page agrees at any turn of a saved game" (luck: Int, style: Style, bac
   seed = drawn_seed(luck)
   moves = drawn_moves(seed, style, luck)
   turn = moves.size - Int(back) % (moves.size + 1)
-  var game = Game(seed)
-  for move in moves[..turn] { expect game.play(move) }
-
-  saved = Journal { entries: [Entry { seed: seed.name, moves: transcript.write(game) }] }
-  tab = open_blank_tab()
-  tab.store(:local, "wriggle-journal", json.encode(saved))
-  tab.visit("/?seed={seed.name}")
+  tab = open_saved(seed.name, save_of(seed.name, transcript_of(seed, moves[..turn])))
   if moves.get(turn) is some(move) {
     play_checked_turn(tab, seed, moves[..turn], move)
   } else {
     expect_result(tab, seed, moves)
   }
+}
+
+test "going over a game agrees with paper at every roll, and playing on takes up any of them" {
+  set_time_limit(120s)
+  luck = each(0..6)
+  (seed, moves) = (drawn_seed(luck), drawn_moves(drawn_seed(luck), Style.all[luck % 3], luck))
+  friends = drawn_moves(seed, :uneven, luck + 10)
+  tab = open_saved(seed.name, save_of(seed.name, transcript_of(seed, moves)))
+  tab.visit("/?seed={seed.name}&friend={transcript_of(seed, friends)}")
+  tab.click("Go over it")
+  birds = birds_game(seed).moves
+  (label, shown) = [("You", moves), ("Friend", friends), ("Early bird", birds)][luck / 2]
+  show_worm(tab, label)
+  roll_count = max(moves.size, max(friends.size, birds.size))
+  expect tab.count(css(".rolls button")) == roll_count
+  for turn in 0..roll_count {
+    roll = seed.roll(turn)
+    expect dice_shown(tab, "dialog") == [roll.first, roll.second, roll.third]
+    expect said(tab, "you") == "You {account_of(seed.line(), moves, turn)}"
+    expect said(tab, "friend") == "Friend {account_of(seed.line(), friends, turn)}"
+    expect said(tab, "bird") == "Early bird {account_of(seed.line(), birds, turn)}"
+    paper = paper_after(shown[..min(turn + 1, shown.size)])
+    expect_board(tab, paper, seed.line(), within: "dialog", id_prefix: "past-square")
+    tab.press("right")
+  }
+
+  turn = (luck + 1) * (moves.size - 1) / 6
+  go_to_roll(tab, turn + 1)
+  tab.click("Play on from here")
+  expect tab.is_visible("Roll {turn + 1}")
+  expect_board(tab, paper_after(moves[..turn]), seed.line())
+  expect_tray(tab, paper_after(moves[..turn]), seed.roll(turn))
+}
+
+fn transcript_of(seed: Seed, moves: [Move]) -> Text {
+  var game = Game(seed)
+  for move in moves { expect game.play(move) }
+
+  transcript.write(game)
+}
+
+fn account_of(line: Line, moves: [Move], turn: Size) -> Text {
+  made = moves[..min(turn + 1, moves.size)]
+  (after, misses) = (paper_after(made), made.count(it => it is :miss))
+  tally = "Score {after.score(line)}, {misses.with_noun("miss", "misses")}."
+  move = moves.get(turn) else return "finished earlier. {tally}"
+  :write(number, step) = move else return "missed, for no points and no waste. {tally}"
+  before = paper_after(moves[..turn])
+  gain = (after.score(line) - before.score(line)).with_noun("point", "points")
+  cost = squares_text(after.wasted() - before.wasted())
+  "wrote {number} in square {step + 1}, which scored {gain} and wasted {cost}. {tally}"
+}
+
+fn squares_text(count: Int) -> Text {
+  if count == 0 { "no squares" } else { count.with_noun("square", "squares") }
 }
 
 fn play_checked_turn(tab: BrowserTab, seed: Seed, earlier: [Move], move: Move) {
@@ -86,11 +135,17 @@ fn expect_risk(tab: BrowserTab, paper: Paper) {
   expect tab.texts(css("#risk")) == ["{percent}%"]
 }
 
-fn expect_board(tab: BrowserTab, paper: Paper, line: Line) {
-  expect steps_marked(tab, "dead") == paper.dead()
-  expect steps.map(step => tab.texts(css("#square-{step} .inked")).join(""))
+fn expect_board(
+  tab: BrowserTab,
+  paper: Paper,
+  line: Line,
+  within: Str = "main",
+  id_prefix: Str = "square",
+) {
+  expect steps_marked(tab, "dead", id_prefix: id_prefix) == paper.dead()
+  expect steps.map(step => tab.texts(css("#{id_prefix}-{step} .inked")).join(""))
     == paper.entries.map(entry => entry.map(number => "{number}") else "")
-  expect_bridges(tab, paper, line)
+  expect_bridges(tab, paper, line, within: within)
 }
 
 // A bare number is one that's written. An empty square says what it could take.
@@ -102,12 +157,13 @@ fn expect_hints(tab: BrowserTab, paper: Paper) {
   })
 }
 
-fn expect_bridges(tab: BrowserTab, paper: Paper, line: Line) {
+fn expect_bridges(tab: BrowserTab, paper: Paper, line: Line, within: Str = "main") {
   for (earlier, later) in crossings(line) {
     // Squares are 100 across, and a bridge is halfway between two of their centers.
     (a, b) = (line.squares[earlier], line.squares[later])
     place = "translate({50 * (a.column + b.column + 1)} {50 * (a.row + b.row + 1)})"
-    expect tab.count(css(".bridge.{paper.bridge_state(earlier, later)}[transform='{place}']")) == 1
+    state = paper.bridge_state(earlier, later)
+    expect tab.count(css("{within} .bridge.{state}[transform='{place}']")) == 1
   }
 }
 
@@ -138,7 +194,7 @@ fn expect_preview(tab: BrowserTab, paper: Paper, line: Line, number: Number, ste
   expect tab.texts(css(".bonus")) == bonuses.filter(it => it > 0).map(it => "+{it}")
 
   (gain, waste) = (after.score(line) - paper.score(line), after.wasted() - wasted)
-  cost = if waste == 0 { "no squares" } else { waste.with_noun("square", "squares") }
+  cost = squares_text(waste)
   expect tab.texts(css(".advice"))
     == ["{number} here scores {gain.with_noun("point", "points")} and wastes {cost}."]
 }

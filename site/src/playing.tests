@@ -36,8 +36,8 @@ pub fn play_moves(tab: BrowserTab, moves: [Move]) {
 // The numbers that are written on the board, from tail to head.
 pub fn inked(tab: BrowserTab) -> Text { tab.texts(css(".inked")).join(" ") }
 
-pub fn steps_marked(tab: BrowserTab, class: Str) -> List<Step> {
-  all_steps().filter(step => tab.count(css("#square-{step}.{class}")) == 1)
+pub fn steps_marked(tab: BrowserTab, class: Str, id_prefix: Str = "square") -> List<Step> {
+  all_steps().filter(step => tab.count(css("#{id_prefix}-{step}.{class}")) == 1)
 }
 
 // Whether all that match the selector lie wholly inside a window of this size.
@@ -74,5 +74,5 @@ pub fn said(tab: BrowserTab, class: Str) -> Text { tab.texts(css(".said.{class}"
 pub fn past_worm(tab: BrowserTab) -> Text { tab.texts(css(".going-over .inked")).join(" ") }
 
 pub fn marked_in_review(tab: BrowserTab, class: Str) -> List<Step> {
-  all_steps().filter(step => tab.count(css("#past-square-{step}.{class}")) == 1)
+  steps_marked(tab, class, id_prefix: "past-square")
 }
