@@ -19,8 +19,15 @@ pub fn effect_of(game: Game, move: Move) -> Effect {
     }
   }
 
-  :write(number, step) = move else return Effect { move, points: 0, wasted: 0 }
-  sheet = game.sheet.after(number, step)
+  sheet = if move is :write(number, step) { game.sheet.after(number, step) } else { game.sheet }
+  prove every after: Game {
+    if after.seed == game.seed and after.moves == game.moves + [move] {
+      identical(after.sheet, sheet) and identical(after.bridges, game.bridges)
+    }
+  } by {
+    prove after.moves[..after.moves.size - 1] == game.moves
+  }
+
   Effect {
     move,
     points: score_of(sheet, game.bridges).total() - game.score().total(),

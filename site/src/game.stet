@@ -101,6 +101,7 @@ pub fn Game.sheet_after(self, turns: Size) -> Sheet {
 // The whole game as it stood after this many rolls.
 pub fn Game.after(self, turns: Size) -> Game {
   claim result.seed == @seed and result.moves == @moves[..min(turns, @moves.size)]
+  claim if turns < @moves.size { not result.is_over() and result.allows(@moves[turns]) }
 
   Game { ..self, sheet: @sheet_after(turns), moves: @moves[..min(turns, @moves.size)] }
 }

@@ -82,6 +82,7 @@ pub fn advice_at(game: Game, turn: Size) -> Effect? {
 
   if game.moves.get(turn) is not some(:write(_, _)) { return none }
   before = game.after(turn)
+  prove not before.sheet.is_miss(before.roll())
   effect_of(before, best_move(before.sheet, before.bridges, before.roll()))
 }
 
@@ -92,6 +93,11 @@ pub proof fn advice_knows_no_later_roll(one: Game, other: Game, turn: Size) {
   require one.line == other.line and one.moves[..turn] == other.moves[..turn]
   require one.seed.roll(turn) == other.seed.roll(turn)
   claim advice_at(one, turn) == advice_at(other, turn)
+
+  (mine, theirs) = (one.after(turn), other.after(turn))
+  prove identical(mine.sheet, theirs.sheet) and identical(mine.bridges, theirs.bridges)
+  prove mine.roll() == theirs.roll()
+  prove (one.moves[turn] is :miss) == (other.moves[turn] is :miss)
 }
 
 // The bird advises just as it plays.
