@@ -29,7 +29,7 @@ The page opens on today's worm, and **New game** gives a random one, or any seed
 - Today's seed is the date on your own device. A reload after midnight opens the new day's worm, and the old game is under **My games**.
 - Capitals in a seed don't count, and any run of spaces or hyphens between its words counts as one hyphen. Seeds that only sound or look alike, such as "mossyturnip" and "mossy turnip", have different dice.
 - A friend's game is only in their link, so open that again to go on racing it.
-- If the saved games can't be read, or just this seed's, the page says so, and play goes on. The notice goes when the next move is saved.
+- If the saved games can't be read, or just this seed's, the page says so, and play goes on. The notice goes at the next save.
 
 ### Best games
 
@@ -48,7 +48,7 @@ The page opens on today's worm, and **New game** gives a random one, or any seed
 ### Going over a game
 
 - Only a finished game can be gone over. It opens on roll 1 and on your worm, and runs to the last roll that any player used. The players are you, the bird, and a friend if the page has their game on that seed.
-- The buttons and the left and right arrows step through the rolls, and stop at the ends. Any roll can be jumped to, and those on which you wasted squares stand out.
+- The buttons and the left and right arrows step through the rolls, and stop at the ends, where Home and End go. Any roll can be jumped to, and those on which you wasted squares stand out.
 - A roll shows its dice and each player's move, what it scored and wasted, and their score and misses after it. A move wastes the squares that it adds to the worm's wasted ones, as the pencil says in play. Whoever ended earlier is shown as finished, with their final score and worm.
 - The worm that you choose stays chosen as you step. It's drawn as it stood after the roll, with that roll's number marked.
 - Wherever you wrote a number, the bird says what it would have written on your worm as it stood before that roll. It chooses as in its own games, and knows no later roll. Its square is marked on your worm, and on nobody else's.
@@ -84,6 +84,11 @@ The page opens on today's worm, and **New game** gives a random one, or any seed
 - A best game is a finished one on its own seed, and has that seed's best score. A game that ends with a new best score becomes the best game.
 - A game is saved as a first try only if its seed had no saved game, or if it goes on from a saved first try. Once a seed's game is a replay, or says neither, no later one is a first try.
 - A finished game's invitation has the same mark as the game, and a friend's game is a first try only if the mark that's read for it says so.
+- In going over, a player's game at a roll is the game of just their moves up to and including it, and the points and waste are the difference that the roll's move made. Whoever ended earlier has their whole game. The rolls run to the last that any player used, and a friend is a player exactly when their game is on that seed.
+- There's advice exactly where you wrote a number. It's a legal number and square on your worm as it stood before the roll, and its points and waste are those of making that move.
+- The advice knows no later roll. Two games with one line, the same earlier moves and the same dice on a roll get the same advice there. On the bird's own game, it's always the move that the bird made.
+- Playing on is accepted exactly when the game used that roll, and the seed has no unfinished game with a move in it. What's saved is then an unfinished replay, with exactly the moves before that roll. A refusal changes nothing.
+- Playing on lowers no best score, loses no best game and no move of an unfinished game, and leaves the other seeds alone.
 
 ## Where the proofs stop
 
@@ -98,11 +103,13 @@ The page opens on today's worm, and **New game** gives a random one, or any seed
 ## What's only tested
 
 - All that the page draws and does. It's compared with a slow model of the rules, in paper.tests, through six whole games and at single turns of many more, all drawn at random. That covers which squares are shaded as dead, when a miss is offered, which bridges are faded, the scores, the miss risk and the pencil's preview.
+- What going over draws. Every player's move and one player's worm are compared with that model at each roll of six drawn games. Which rolls stand out, and where the marks go, are tested on the seed `fern`.
+- That going over saves nothing, stays on its game and keeps its keys to itself, and that playing on is given your game and not a rival's, and moves the page to its seed.
 - Reading seeds, pasted links and typed numbers.
 - That the moves and the mark get through a link's address and the browser's storage, and that looking at a best game saves nothing.
 - That the first game on a seed is called a first try, that an old best score gets the game that equals it, and what happens when a save can't be read.
 - The verdict on who won, and that two tabs keep up with each other.
-- That a held key makes one move, and that a turn and the list of games fit on a phone.
+- That a held key makes one move, and that a turn, a roll that's gone over and the list of games fit on a phone.
 - That lines are twisty, that the dice fall in every way, that a seed keeps both from one release to the next, and that the bird plays well.
 
 ## The code
@@ -112,9 +119,9 @@ It's all in site/src, with each file's tests and styles beside it. The two long 
 | Part | Files |
 |-|-|
 | The rules | dice, line, sheet, scoring, seed, game |
-| Advice and rivals | outlook, pencil, bird, contest |
+| Advice and rivals | outlook, effect, pencil, bird, contest, review |
 | Links and saving | transcript, tries, invitation, journal |
 | The page's state | session, keyboard |
 | The views | app, and the rest |
 
-The page uses Stet's look, icons, dialog, toasts, tabs, shortcuts and data table. It leaves out list_keys, which moves along one axis where the board has two, and tooltips, since the advice under the dice works by touch too. Help describes the keys in a sentence, because the shortcuts' own sheet would list every pair of digits.
+The page uses Stet's look, icons, dialog, toasts, tabs, shortcuts and data table, and list_keys to step through rolls. The board doesn't use list_keys, which moves along one axis where the board has two. Going over chooses a worm by plain buttons, since tabs would take the arrow keys, and gives the moves as sentences and not as a table, so that a screen reader can say them at each step. The page leaves out tooltips, since the advice under the dice works by touch too. Help describes the keys in a sentence, because the shortcuts' own sheet would list every pair of digits.

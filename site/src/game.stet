@@ -91,6 +91,7 @@ pub fn Game.sheet_after(self, turns: Size) -> Sheet {
   for turn, move in @moves[..min(turns, @moves.size)] {
     invariant is_written_by(sheet, @moves[..turn])
 
+    // The move kept the rules, so its number fits.
     prove keeps_the_rules(@moves[turn], @seed.roll(turn), @moves[..turn])
     if move is :write(number, step) { sheet.write(number, step) }
   }

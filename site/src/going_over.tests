@@ -42,6 +42,10 @@ test "it opens on roll 1, and shows each roll's moves and the worm as it then st
   expect marked_in_review(tab, "dead") == [18, 19, 20, 21, 22, 23, 24]
   tab.click("Previous roll")
   expect heading(tab) == "Roll 3 of 20" and tab.texts(css(".rolls [aria-current=true]")) == ["3"]
+  for (key, roll) in [("end", 20), ("home", 1)] {
+    tab.press(key)
+    expect heading(tab) == "Roll {roll} of 20"
+  }
 }
 
 test "the advice is for my worm, and is marked on it alone" {
