@@ -22,6 +22,14 @@ pub fn Review.new(own: Game, friend: Entrant?) -> Review {
 }
 
 pub fn Review.entrants(self) -> List<Entrant> {
+  claim result.has(Entrant { player: :you, game: @own })
+  claim result.has(Entrant { player: :bird, game: @bird })
+  claim if @friend is some(friend) {
+    result.has(friend) and result.size == 3
+  } else {
+    result.size == 2
+  }
+
   (you, bird) = (Entrant { player: :you, game: @own }, Entrant { player: :bird, game: @bird })
   if @friend is some(friend) { [you, friend, bird] } else { [you, bird] }
 }
