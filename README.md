@@ -13,9 +13,13 @@ It's a web page written in Stet. Stet's pages are experimental, and this one has
 
 Pick a number and a square to pencil it in, and the page says what it would score and waste. Press **Write**, or the square again, to make it final. With keys, type the number, steer with the arrows and press Enter. M takes one miss, however long it's held.
 
-The page opens on today's worm, and **New game** gives a random one, or any seed that you type. You can paste a friend's link there too, alone or in their message. You race the early bird, a computer player that has the same dice. **Share** makes a link to your seed. Once you've finished, the link has your game too, for a friend to race. Games are kept in your browser, under **My games**, where **View** shows a seed's best game and a link to it.
+The page opens on today's worm, and **New game** gives a random one, or any seed that you type. You can paste a friend's link there too, alone or in their message. You race the early bird, a computer player that has the same dice. **Share** makes a link to your seed. Once you've finished, the link has your game too, for a friend to race. Games are kept in your browser, under **My games**, where **View** shows a seed's best game and a link to it, and **Remove** clears a seed out.
 
 **Go over it**, on the result or on a best game, steps through that game roll by roll, with the bird's advice. **Play on from here** begins a replay at the roll that's showing.
+
+## Open questions for the owner
+
+- **After a seed is removed, is its next game a first try?** Here it's a replay, since you've seen its dice, and the page must never call a replay a first try. So the browser keeps a removed seed's name, though none of its moves or scores. The other choice is to forget the name too, and then anyone could learn the dice, remove the seed and send a "first try".
 
 ## The rules
 
@@ -60,6 +64,16 @@ The page opens on today's worm, and **New game** gives a random one, or any seed
 - It's always a replay. It's saved at once, and is then an ordinary game.
 - The race picks up at that roll, and a friend on that seed stays in it. From another seed, the page moves to this one, and leaves the other's game alone.
 - It's refused while the seed has an unfinished game with any move in it, from any tab, and the page says to finish that game first. A blank worm doesn't stand in the way.
+
+### Removing a seed
+
+- **Remove**, on any row of **My games**, asks first. It names the seed, its best score if it has one, and its unfinished game if that has any move. Nothing is removed until you confirm, and Cancel or Escape returns to the list.
+- The seed's best game, its best score and any unfinished game then go for good, in every tab. No other seed's games change, and nor does any link.
+- If another tab has changed the seed's games since the question was asked, nothing is removed, and the page asks again about what's there now.
+- **My games** stays open, with the other rows in their order. If a page of the list empties, you see the page before it.
+- A page that's on that seed stays there, with a blank worm and roll 1 waiting. A friend stays in the race.
+- Opening a removed seed doesn't list it, and writing a number on it does. That game is a replay, and the best score counts only the games finished since.
+- In another tab, the seed's best game closes if it's open. A game that's being gone over stays until you leave it, and playing on from it lists the seed again, with no best score.
 
 ## What's proved
 
