@@ -13,16 +13,18 @@ fn SavedTry.read(self, seed: Seed) -> Try? {
 }
 
 // `moves` and `kind` are the latest try's, and `best` is the top score of any that finished.
-// `earlier_best` is the best game of those before the latest.
+// `earlier_best` is the best game of those before the latest. A seed that's removed keeps a blank
+// entry, since its dice have been seen, and its next game mustn't pass for a first try.
 pub data Entry {
   seed: Text,
   moves: Text,
   kind: TryKind? = none,
   best: Int? = none,
   earlier_best: SavedTry? = none,
+  is_removed: Bool = false,
 }
 
-Entry is Json
+Entry is Json { omits_defaults = true }
 
 // The best game is the first to have finished with the best score. An old save may have only the
 // score.
@@ -53,9 +55,14 @@ spec fn keeps_the_best(was: Journal, now: Journal, seed: Seed) -> Bool {
   keeps_score and keeps_game
 }
 
-fn Journal.entry_for(self, seed: Seed) -> Entry? {
-  @entries.first_where(entry => entry.seed == seed.name)
+fn Journal.entry_for(self, seed: Seed) -> Entry? { @entry_named(seed.name) }
+
+// An old save may spell a name in a way that no seed is spelled now.
+pub fn Journal.entry_named(self, name: Str) -> Entry? {
+  @entries.first_where(entry => entry.seed == name)
 }
+
+pub fn Journal.listed(self) -> List<Entry> { @entries.filter(entry => not entry.is_removed) }
 
 // A game whose transcript has been damaged starts again.
 pub fn Journal.game_for(self, seed: Seed) -> Game {
@@ -147,6 +154,14 @@ pub fn Journal.play_on(edit self, earlier: Game, turn: Size) -> Bool {
 
   if turn >= earlier.moves.size or @is_under_way(earlier.seed) { return false }
   @record(earlier.after(turn), TryKind.replay)
+  true
+}
+
+// Returns false, and does nothing, unless the seed's games are still as the player saw them.
+pub fn Journal.remove(edit self, seen: Entry) -> Bool {
+  if @entry_named(seen.seed) != seen { return false }
+  @entries.retain(entry => entry.seed != seen.seed)
+  @entries.insert(0, Entry { seed: seen.seed, moves: "", kind: :replay, is_removed: true })
   true
 }
 

@@ -100,9 +100,62 @@ test "any move in an unfinished game stops playing on, even one that the new gam
   expect (journal == before) == (made > 0)
 }
 
+fn remove_seed(edit journal: Journal, seed: Seed) {
+  expect journal.remove(journal.entry_for(seed) else panic("it has been played"))
+}
+
+test "a removed seed's games are gone from the save, and only later ones count for its best" {
+  var journal = Journal {}
+  play_all(edit journal, game_b)
+  play_again(edit journal, short_game[..each(0, 3, 10)])
+  remove_seed(edit journal, fern())
+  expect json.encode(journal)
+    == `{"entries":[{"seed":"fern","moves":"","kind":"replay","is_removed":true}]}`
+  expect journal.listed().is_empty() and journal.best_try(fern()) is none
+  play_all(edit journal, game_a[..1])
+  expect journal.listed() == [Entry { seed: "fern", moves: "54a", kind: :replay }]
+  play_all(edit journal, game_a[1..])
+  expect journal.best_try(fern()) == try_of(game_a, TryKind.replay)
+}
+
+test "a seed that isn't removed is saved as it always was" {
+  var journal = Journal {}
+  play_all(edit journal, game_a)
+  expect json.encode(journal)
+    == `{"entries":[{"seed":"fern","moves":"54a66b","kind":"first","best":2}]}`
+}
+
+test "a seed isn't removed if it has been played since it was seen" {
+  var journal = Journal {}
+  play_all(edit journal, game_b[..1])
+  seen = copy journal.entries[0]
+  play_all(edit journal, game_b[1..each(2, 4)])
+  before = copy journal
+  expect not journal.remove(seen) and journal == before
+}
+
+test "a tab that still shows a removed game can't bring it back" {
+  moves = game_b[..each(3, 4)]
+  var journal = Journal {}
+  play_all(edit journal, moves)
+  remove_seed(edit journal, fern())
+  before = copy journal
+  journal.play(fern_after(moves), game_b[3])
+  journal.restart(fern_after(moves))
+  expect journal == before
+}
+
+test "an old spelling of a seed is removed, and leaves the seed that it's now read as" {
+  old_spelling = Entry { seed: "fern\u{2028}", moves: "54a" }
+  kept = Entry { seed: "fern", moves: "54a66b", best: 2 }
+  var journal = Journal { entries: [kept, old_spelling] }
+  expect Seed.read(old_spelling.seed) == fern()
+  expect journal.remove(old_spelling) and journal.listed() == [kept]
+}
+
 // With only three seeds, tries often share one.
 type Pick = Int where 0 <= it < 3
-data Attempt { seed: Pick, luck: Int, is_finished: Bool }
+data Attempt { seed: Pick, luck: Int, is_finished: Bool, then_removed: Pick? }
 type Tries = List<Attempt> where it.size <= 5
 
 data Finished { moves: List<Move>, score: Int, kind: TryKind }
@@ -121,6 +174,7 @@ test "each seed keeps its own latest try, best score and best game" (tries: Trie
   var latest = List.filled(3, List<Move>())
   var unplayed = List.filled(3, List<Move>())
   var finished = List.filled(3, List<Finished>()), begun = List.filled(3, 0)
+  var listed = List<Pick>()
   for attempt in tries {
     seed = drawn_seed(attempt.seed)
 
@@ -152,8 +206,20 @@ test "each seed keeps its own latest try, best score and best game" (tries: Trie
     }
 
     latest[attempt.seed] = moves
+    listed = [attempt.seed] + listed.filter(pick => pick != attempt.seed)
+    if attempt.then_removed is some(gone) and listed.has(gone) {
+      remove_seed(edit journal, drawn_seed(gone))
+      listed.retain(pick => pick != gone)
+      latest[gone] = []
+      unplayed[gone] = []
+      finished[gone] = []
+    }
+
+    expect journal.listed().map(entry => entry.seed) == listed.map(pick => drawn_seed(pick).name)
     for pick in 0..3 {
-      expect journal.latest_try(drawn_seed(pick)).kind == kind_of_try(begun[pick])
+      // A seed that isn't listed shows the try that would begin next.
+      nth = if listed.has(pick) { begun[pick] } else { begun[pick] + 1 }
+      expect journal.latest_try(drawn_seed(pick)).kind == kind_of_try(nth)
       expect journal.game_for(drawn_seed(pick)).moves == latest[pick]
       top = finished[pick].map(it => it.score).max()
       expect journal.entry_for(drawn_seed(pick))?.best == top
