@@ -38,4 +38,7 @@ body { background: var(--soil); }
 .panel p, .popup p, .popup h2 { margin: 0; }
 .panel h2 { font-size: 1.15rem; text-align: center; }
 
+/* A question names a seed, which may be long, and all one word. */
+dialog.confirm { background: var(--paper); color: var(--ink); overflow-wrap: anywhere; }
+
 .pair { display: grid; grid-template-columns: 1fr 1fr; gap: 0.5rem; }

@@ -1,4 +1,5 @@
 import site
+import widgets/dialog
 import widgets/tabs
 import widgets/toasts
 import ./board { Board }
@@ -42,6 +43,7 @@ view Page() {
     if @gone_over is some(game) {
       <GoingOver game={game} on.close={@gone_over = none} on.play_on={@gone_over = none}/>
     }
+    <dialog.ConfirmDialog/>
     <toasts.ToastList/>
   </div>
 }

@@ -70,7 +70,7 @@ test "an old best score has no worm to offer until a game equals it" {
   tab = open_saved("fern", `{"entries":[{"seed":"fern","moves":"54a66b","best":4}]}`)
   expect tab.texts(css(".total, .ending .kind")) == ["2 points"]
   tab.click("My games")
-  expect tab.texts(css("tbody tr > *")) == ["fern", "4", ""]
+  expect tab.texts(css("tbody tr > *")) == ["fern", "4", "Remove"]
   tab.click("Close")
   tab.click("Same dice again")
   play_moves(tab, game_c)

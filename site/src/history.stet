@@ -1,7 +1,10 @@
-// Every seed that has been played in this browser, with a link back to its game, and its best game.
+// Every seed that has been played in this browser, with a link back to its game, its best game, and
+// a way to remove it.
 import fields
 import extra/data_table
+import widgets/dialog
 import ./best_game { BestGame }
+import ./journal { Entry }
 import ./popup { Popup }
 import ./save_notice { SaveNotice }
 import ./session
@@ -17,27 +20,50 @@ pub view History(on.close) {
   live columns = [
     data_table.column("seed", "Seed"),
     data_table.column("best", "Best score", numeric: true),
-    data_table.actions_column("Best game", width: 64),
+    data_table.actions_column("Actions", width: 96),
   ]
   live table = data_table.table(@rows, row => row.seed, @columns)
+
+  action ask_to_remove(name: Text) {
+    skip if running
+
+    seen = session.listed_entry(name) else return
+    if await dialog.confirm(
+      "Remove {name}?",
+      what_goes(seen),
+      accept: "Remove",
+      is_destructive: true,
+    ) {
+      _ = session.remove(seen)
+    }
+  }
 
   <Popup title="My games" on.close={on.close()}>
     <SaveNotice/>
     if not @rows.is_empty() {
-      <data_table.Table table={@table} label="Games" cards={false}>
+      <data_table.Table table={@table} label="Games" cards={false} class="games">
         view cell(row, field) {
           if field == "seed" {
             <a href="?seed={row.seed}" on.click={on.close()}>{row.seed}</a>
           } else if field == "actions" {
-            if session.best_try(row.seed) is some(best) {
+            <div class="buttons">
+              if session.best_try(row.seed) is some(best) {
+                <button
+                  class="small"
+                  aria-label="View the best game on {row.seed}"
+                  on.click={@shown = best}
+                >
+                  "View"
+                </button>
+              }
               <button
                 class="small"
-                aria-label="View the best game on {row.seed}"
-                on.click={@shown = best}
+                aria-label="Remove {row.seed}"
+                on.click={ask_to_remove(row.seed)}
               >
-                "View"
+                "Remove"
               </button>
-            }
+            </div>
           } else if row.best is some(best) {
             "{best}"
           } else {
@@ -53,4 +79,15 @@ pub view History(on.close) {
   if @shown is some(best) {
     <BestGame best={best} on.close={@shown = none} on.play_on={on.close()}/>
   }
+}
+
+fn what_goes(entry: Entry) -> Text {
+  lost: Text = match (entry.best, entry.is_under_way()) {
+    (some(best), true) => "Your best score of {best} and your unfinished game"
+    (some(best), false) => "Your best score of {best}"
+    (none, true) => "Your unfinished game"
+    (none, false) => "What's saved"
+  }
+
+  "{lost} on this seed will go for good. Any later game on it will be a replay."
 }

@@ -19,7 +19,8 @@ test "games are listed newest first, and each one's link goes back to it" {
   tab.click(css(".offer:first-child"))
   tab.double_click(css("#square-5"))
   tab.click("My games")
-  expect tab.texts(css("tbody td, tbody th")) == ["newt", "unfinished", "", "fern", "10", "View"]
+  expect tab.texts(css("tbody td, tbody th"))
+    == ["newt", "unfinished", "Remove", "fern", "10", "View Remove"]
   tab.click(role(:link, "fern"))
   expect inked(tab) == "54 55 61 62 63 64 66" and tab.count(css("dialog")) == 0
 }

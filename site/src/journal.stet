@@ -37,6 +37,12 @@ fn Entry.has_best_score(self, seed: Seed, moves: Str) -> Bool {
   transcript.read(seed, moves) is some(game) and game.is_over() and @best == game.score().total()
 }
 
+// Whether its latest try is unfinished, and has any move in it.
+pub fn Entry.is_under_way(self) -> Bool {
+  seed = Seed.read(@seed) else return false
+  transcript.read(seed, @moves) is some(game) and not game.is_over() and not game.moves.is_empty()
+}
+
 // There's one entry for each seed, and the one that was played last comes first.
 pub data Journal { entries: List<Entry> = [] }
 pub Journal is Json

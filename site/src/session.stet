@@ -9,7 +9,7 @@ import ./contest { Entrant, Player, friend_from }
 import ./dice { Number }
 import ./game { Move }
 import ./invitation { Invitation }
-import ./journal { Journal, names_seed }
+import ./journal { Entry, Journal, names_seed }
 import ./line { Step }
 import ./pencil { Pencil }
 import ./review { Review }
@@ -25,7 +25,7 @@ live journal = storage.slot(journal_key, Journal {})
 live seed = Seed.read(router.query("seed") else "") else @opening_seed
 pub live latest_try = @journal.value.latest_try(@seed)
 pub live game = @latest_try.game
-pub live played = @journal.value.entries
+pub live played = @journal.value.listed()
 pub live is_journal_unreadable = @journal.is_unreadable
 pub live is_game_unreadable = @journal.value.is_damaged(@seed)
 
@@ -98,6 +98,11 @@ pub fn restart() {
 }
 
 pub fn is_under_way(chosen: Seed) -> Bool { @journal.value.is_under_way(chosen) }
+
+pub fn listed_entry(name: Str) -> Entry? { @played.first_where(entry => entry.seed == name) }
+
+// Returns false if another tab has changed the seed's games since they were seen.
+pub fn remove(seen: Entry) -> Bool { @journal.change(it => it.remove(seen)) }
 
 // Returns false if it's refused, as when another tab has just moved.
 pub fn play_on(review: Review, turn: Size) -> Bool {
