@@ -2,11 +2,18 @@
 import ./board { Board }
 import ./going_over { GoingOver }
 import ./popup { Popup }
+import ./session
 import ./share { ShareLink }
 import ./tries { Try }
 
 pub view BestGame(best: Try, on.close, on.play_on) {
   var is_going_over = false
+
+  task close_once_removed {
+    run while not @is_going_over and session.best_try(best.game.seed.name) is none
+
+    on.close()
+  }
 
   <Popup title="Best game" on.close={on.close()}>
     <p class="best-score">

@@ -27,14 +27,13 @@ pub view History(on.close) {
   action ask_to_remove(name: Text) {
     skip if running
 
-    seen = session.listed_entry(name) else return
-    if await dialog.confirm(
-      "Remove {name}?",
-      what_goes(seen),
-      accept: "Remove",
-      is_destructive: true,
-    ) {
-      _ = session.remove(seen)
+    var news = ""
+    loop {
+      seen = session.listed_entry(name) else return
+      detail = "{news}{what_goes(seen)}"
+      is_sure = await dialog.confirm("Remove {name}?", detail, accept: "Remove", is_destructive: true)
+      if not is_sure or session.remove(seen) { return }
+      news = "Another tab has just played this seed. "
     }
   }
 

@@ -1,7 +1,10 @@
 import json
-import test_tabs { BrowserTab, css, open_tab, role }
+import test_tabs { BrowserTab, css, open_tab, wait }
+import ./game { Move }
 import ./journal { Entry, Journal }
-import ./playing { dice_shown, inked, open_saved, play_moves, save_of, send_to_friend }
+import ./playing {
+  click_square, dice_shown, go_to_roll, inked, open_saved, past_worm, play_moves, save_of,
+}
 import ./samples { friends_moves, game_a, game_b }
 import ./seed { Seed }
 
@@ -169,4 +172,101 @@ test "the list stays on its page while that has rows, and then goes back just on
   expect listed(tab) == ["s1"]
   remove(tab, "s1")
   expect listed(tab) == List.filled_by(25, at => "s{27 - at}")
+}
+
+fn list_in_another_tab(address: Str) -> BrowserTab {
+  tab = open_tab(address)
+  tab.click("My games")
+  tab
+}
+
+test "the seed goes from another tab too, and a move there doesn't bring it back" {
+  first = list_two_seeds()
+  second = list_in_another_tab("/?seed=owner")
+  expect listed(second) == ["owner", "fern"]
+  remove(first, "fern")
+  expect listed(second) == ["owner"]
+  second.click("Close")
+  play_moves(second, [:write(25, 7)])
+  second.click("My games")
+  expect listed(first) == ["owner"] and listed(second) == ["owner"] and inked(first) == "13 25"
+}
+
+test "a tab that hasn't heard of the removal doesn't bring the seed back, from any seed" {
+  (seed, move, worm) = each(("fern", game_b[1], ""), ("owner", Move.write(13, 1), "13"))
+  tab = open_saved(seed, save_of("fern", "54a"))
+  other = open_saved("fern", save_of("fern", "54a"), browser: "other")
+  other.click("My games")
+  remove(other, "fern")
+  tab.store(:local, "wriggle-journal", saved(other), is_heard: false)
+  play_moves(tab, [move])
+  tab.click("My games")
+  expect inked(tab) == worm and listed(tab).join(" ") == if seed == "fern" { "" } else { "owner" }
+}
+
+test "if another tab has played the seed since the question, it's asked again" {
+  tab = open_saved("owner", save_of("fern", "54a"))
+  tab.click("My games")
+  tab.click("Remove fern")
+  newer = `{"entries":[{"seed":"fern","moves":"54a66b","best":2}]}`
+  tab.store(:local, "wriggle-journal", newer, is_heard: each(true, false))
+  answer(tab, "Remove")
+  expect saved(tab) == newer
+  expect question(tab).starts_with(
+    "Remove fern? Another tab has just played this seed. Your best score of 2 on this seed will go"
+  )
+  is_sure = each(true, false)
+  wait(1s)
+  answer(tab, if is_sure { "Remove" } else { "Cancel" })
+  expect question(tab) == "" and tab.is_visible(nothing_listed) == is_sure
+}
+
+test "while two tabs are asked about one seed, a third's move on another is kept" {
+  first = list_two_seeds()
+  second = list_in_another_tab("/?seed=owner")
+  for tab in [first, second] { tab.click("Remove fern") }
+
+  play_moves(open_tab("/?seed=owner"), [:write(25, 7)])
+  for tab in [first, second] {
+    answer(tab, "Remove")
+    expect question(tab) == "" and listed(tab) == ["owner"] and inked(tab) == "13 25"
+  }
+}
+
+test "removing a seed rubs out its pencil, even on a blank worm, and no other seed's" {
+  (seed, pencilled) = each(("fern", 0), ("newt", 1))
+  tab = open_saved(seed, `{"entries":[{"seed":"fern","moves":"","best":2}]}`)
+  click_square(tab, 5)
+  tab.click("My games")
+  remove(tab, "fern")
+  tab.click("Close")
+  expect tab.count(css(".picked")) == pencilled
+}
+
+test "a best game that's open in another tab closes, though not while it's being gone over" {
+  first = list_two_seeds()
+  second = list_in_another_tab("/?seed=owner")
+  second.click("View the best game on fern")
+  expect second.is_visible("Best game")
+  is_going_over = each(false, true)
+  if is_going_over { second.click("Go over it") }
+  remove(first, "fern")
+  if is_going_over {
+    go_to_roll(second, 4)
+    expect past_worm(second) == "54 61 65 66"
+    second.press("escape")
+  }
+
+  expect not second.is_visible("Best game") and listed(second) == ["owner"]
+}
+
+test "playing on from a game that's been removed meanwhile doesn't bring its best score back" {
+  first = list_two_seeds()
+  second = open_tab("/?seed=fern")
+  second.click("Go over it")
+  remove(first, "fern")
+  go_to_roll(second, 2)
+  second.click("Play on from here")
+  expect inked(second) == "54" and listed(first) == ["fern", "owner"]
+  expect first.texts(css("tbody tr:first-child > *")) == ["fern", "unfinished", "Remove"]
 }

@@ -46,9 +46,11 @@ pub live entrants = [@you] + @rivals
 var shown_player = Player.you
 pub live shown = @rivals.first_where(rival => rival.player == @shown_player) else @you
 
+live is_removed = @journal.value.entry_named(@seed.name)?.is_removed == true
+
 // A turn can also be ended by another tab, or left by the browser's Back button.
 task begin_turn {
-  restart on @seed, @game.moves
+  restart on @seed, @game.moves, @is_removed
 
   rub_out()
   @shown_player = :you
