@@ -20,24 +20,33 @@ pub view History(on.close) {
   live columns = [
     data_table.column("seed", "Seed"),
     data_table.column("best", "Best score", numeric: true),
-    data_table.actions_column("Actions", width: 96),
+    data_table.actions_column("Actions", width: 160),
   ]
   live table = data_table.table(@rows, row => row.seed, @columns)
 
   action ask_to_remove(name: Text) {
     skip if running
 
+    place = @table.offset + (@table.page.find_where(row => row.id == name) else return)
     var news = ""
     loop {
-      seen = session.listed_entry(name) else return
+      seen = session.listed_entry(name) else break
       detail = "{news}{what_goes(seen)}"
-      is_sure = await dialog.confirm("Remove {name}?", detail, accept: "Remove", is_destructive: true)
-      if not is_sure or session.remove(seen) { return }
+      is_sure =
+        await dialog.confirm("Remove {name}?", detail, accept: "Remove", is_destructive: true)
+      if not is_sure { return }
+      if session.remove(seen) { break }
       news = "Another tab has just played this seed. "
+    }
+
+    // The focus goes to the row that takes this one's place, or else to the last.
+    if not @rows.is_empty() {
+      Window.focus_match(".games .remove", min(place, @rows.size - 1) - @table.offset)
     }
   }
 
-  <Popup title="My games" on.close={on.close()}>
+  // Once the last row has gone, the dialog takes the focus, which keeps keys from the game.
+  <Popup title="My games" tabindex="-1" on.close={on.close()}>
     <SaveNotice/>
     if not @rows.is_empty() {
       <data_table.Table table={@table} label="Games" cards={false} class="games">
@@ -56,7 +65,7 @@ pub view History(on.close) {
                 </button>
               }
               <button
-                class="small"
+                class="small remove"
                 aria-label="Remove {row.seed}"
                 on.click={ask_to_remove(row.seed)}
               >

@@ -56,3 +56,15 @@ test "no seed makes the page or its list of games scroll sideways" {
     expect not tab.overflows_horizontally(css("html, dialog, div:has(> table)"))
   }
 }
+
+test "at any width, a row's buttons are whole, inside their cell" {
+  set_time_limit(120s)
+  tab = open_saved("newt", `{"entries":[{"seed":"fern","moves":"54a66b","best":2}]}`)
+  tab.click("My games")
+  for width in [320, 375, 480, 481, 1280] {
+    tab.resize(width, 667)
+    cell = tab.bounding_box(css("tbody tr > :last-child"))
+    boxes = tab.bounding_boxes(css("tbody button"))
+    expect boxes.size == 2 and boxes.all(box => cell.x <= box.x <= cell.x + cell.width - box.width)
+  }
+}

@@ -3,7 +3,8 @@ import test_tabs { BrowserTab, css, open_tab, wait }
 import ./game { Move }
 import ./journal { Entry, Journal }
 import ./playing {
-  click_square, dice_shown, go_to_roll, inked, open_saved, past_worm, play_moves, save_of,
+  click_square, dice_shown, go_to_roll, inked, is_in_view, open_saved, past_worm, play_moves,
+  save_of,
 }
 import ./samples { friends_moves, game_a, game_b }
 import ./seed { Seed }
@@ -269,4 +270,94 @@ test "playing on from a game that's been removed meanwhile doesn't bring its bes
   second.click("Play on from here")
   expect inked(second) == "54" and listed(first) == ["fern", "owner"]
   expect first.texts(css("tbody tr:first-child > *")) == ["fern", "unfinished", "Remove"]
+}
+
+fn tab_to(tab: BrowserTab, label: Str) {
+  for _ in 0..50 {
+    if tab.is_focused(label) { break }
+    tab.press("tab")
+  }
+
+  expect tab.is_focused(label)
+}
+
+// The question opens on Cancel.
+fn remove_by_keys(tab: BrowserTab) {
+  for key in ["enter", "tab", "enter"] { tab.press(key) }
+}
+
+test "on a phone, a long seed's buttons and question are in view, and keys alone remove it" {
+  set_time_limit(120s)
+  long = "abcdefghijklmnopqrstuvwxyzabcdefghijklmn"
+  tab = open_tab("/?seed=fern")
+  tab.resize(375, 667)
+  play_moves(tab, game_b)
+  tab.visit("/?seed={long}")
+  tab.click(css(".offer:first-child"))
+  tab.double_click(css("#square-5"))
+  tab_to(tab, "My games")
+  tab.press("enter")
+  expect tab.texts(css("tbody button")) == ["Remove", "View", "Remove"]
+  expect is_in_view(tab, "tbody button", 375, 667)
+  expect not tab.overflows_horizontally(css("html, dialog, div:has(> table)"))
+  tab_to(tab, "Remove {long}")
+  tab.press("enter")
+  expect question(tab).starts_with("Remove {long}?") and is_in_view(tab, ".confirm *", 375, 667)
+  expect not tab.overflows_horizontally(css(".confirm, .confirm h2"))
+  tab.press("escape")
+  expect tab.is_focused("Remove {long}")
+  remove_by_keys(tab)
+  expect listed(tab) == ["fern"]
+  tab.press("shift+tab")
+  tab.press("enter")
+  expect tab.texts(css(".best-score, dialog .inked")).join(" ") == "4 points on fern 54 61 65 66"
+}
+
+test "the focus goes to the row that takes the removed one's place, or else to the last" {
+  (last, seed, next) = each((3, "s2", "s1"), (3, "s1", "s2"), (28, "s3", "s2"), (26, "s1", "s2"))
+  tab = list_seeds_up_to(last)
+  if last > 25 { tab.click("Next page") }
+  tab.focus("Remove {seed}")
+  remove_by_keys(tab)
+  expect not listed(tab).has(seed) and tab.is_focused("Remove {next}")
+}
+
+test "once the last row has gone, no key reaches the game, and Escape closes the list" {
+  tab = list_seeds_up_to(1)
+  tab.focus("Remove s1")
+  remove_by_keys(tab)
+  expect tab.is_visible(nothing_listed) and tab.count(css("dialog:focus-within")) == 1
+  for key in ["5", "4", "down", "escape"] { tab.press(key) }
+
+  expect tab.is_focused("My games") and tab.count(css("dialog, .picked")) == 0
+}
+
+test "a key that's held on Remove doesn't answer the question" {
+  key = each("enter", "space")
+  tab = list_seeds_up_to(2)
+  before = saved(tab)
+  tab.focus("Remove s1")
+  tab.key_down(key)
+  for _ in 0..10 { tab.key_repeat(key) }
+
+  tab.key_up(key)
+  expect question(tab).starts_with("Remove s1?") and saved(tab) == before
+}
+
+test "nor does a double press, where the question's Remove appears under the pointer" {
+  set_time_limit(120s)
+  tab = list_seeds_up_to(6)
+  tab.resize(375, 667)
+  before = saved(tab)
+  var was_under = false
+  for number in 1..=6 {
+    pressed = tab.bounding_box("Remove s{number}")
+    tab.double_click("Remove s{number}")
+    expect question(tab).starts_with("Remove s{number}?") and saved(tab) == before
+    under = tab.bounding_box(css(".confirm .danger"))
+    if under.y < pressed.y + pressed.height / 2.0 < under.y + under.height { was_under = true }
+    tab.press("escape")
+  }
+
+  expect was_under
 }
