@@ -22,6 +22,7 @@ test "the first screen has the rules in brief, and a button gives the rest" {
   tab.click("How to play")
   expect tab.is_visible("Bridge the bends.")
   expect tab.is_visible("Go over it") and tab.is_visible("Play on from here")
+  expect tab.is_visible("Remove")
   tab.click("Close")
   expect not tab.is_visible("Bridge the bends.")
 }

@@ -46,6 +46,11 @@ pub view Help(on.close) {
       " begins a replay with your moves before that roll, and keeps your best game. If you have an "
       "unfinished game on that seed, finish it first."
     </p>
+    <p>
+      <b>"Remove"</b>
+      ", in My games, clears out a seed's best game, its best score and any unfinished game, for "
+      "good. It asks first. You've seen that seed's dice, so any later game on it is a replay."
+    </p>
     <p class="muted wide-only">
       "With keys, type a number, steer with the arrows, and press " <KeyCaps keys="enter"/> ". "
       <KeyCaps keys="m"/> " takes a miss, and " <KeyCaps keys="escape"/> " clears your choice."
