@@ -7,6 +7,7 @@ import ./ending { Ending }
 import ./game { Game }
 import ./going_over { GoingOver }
 import ./help { Primer }
+import ./journal { Journal }
 import ./keyboard
 import ./masthead { Masthead }
 import ./save_notice { SaveNotice }
@@ -15,6 +16,10 @@ import ./session
 import ./tray { Tray }
 
 const config = site.Config { base: "./" }
+
+// Nothing is removed until the player confirms.
+claim before session.remove(_) { dialog.confirm returned true }
+claim never uses Journal.remove except [session.remove]
 
 view Page() {
   // This is kept here, since another tab can take the result off the page.

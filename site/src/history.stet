@@ -28,16 +28,7 @@ pub view History(on.close) {
     skip if running
 
     place = @table.offset + (@table.page.find_where(row => row.id == name) else return)
-    var news = ""
-    loop {
-      seen = session.listed_entry(name) else break
-      detail = "{news}{what_goes(seen)}"
-      is_sure =
-        await dialog.confirm("Remove {name}?", detail, accept: "Remove", is_destructive: true)
-      if not is_sure { return }
-      if session.remove(seen) { break }
-      news = "Another tab has just played this seed. "
-    }
+    if not await remove_if_confirmed(name) { return }
 
     // The focus goes to the row that takes this one's place, or else to the last.
     if not @rows.is_empty() {
@@ -86,6 +77,19 @@ pub view History(on.close) {
   </Popup>
   if @shown is some(best) {
     <BestGame best={best} on.close={@shown = none} on.play_on={on.close()}/>
+  }
+}
+
+// Returns whether the seed has gone.
+fn remove_if_confirmed(name: Text) -> Bool {
+  var news = ""
+  loop {
+    seen = session.listed_entry(name) else return true
+    detail = "{news}{what_goes(seen)}"
+    is_sure = await dialog.confirm("Remove {name}?", detail, accept: "Remove", is_destructive: true)
+    if not is_sure { return false }
+    if session.remove(seen) { return true }
+    news = "Another tab has just played this seed. "
   }
 }
 

@@ -68,7 +68,9 @@ pub fn Journal.entry_named(self, name: Str) -> Entry? {
   @entries.first_where(entry => entry.seed == name)
 }
 
-pub fn Journal.listed(self) -> List<Entry> { @entries.filter(entry => not entry.is_removed) }
+fn is_listed(entry: Entry) -> Bool { not entry.is_removed }
+
+pub fn Journal.listed(self) -> List<Entry> { @entries.filter(is_listed) }
 
 // A game whose transcript has been damaged starts again.
 pub fn Journal.game_for(self, seed: Seed) -> Game {
@@ -165,6 +167,36 @@ pub fn Journal.play_on(edit self, earlier: Game, turn: Size) -> Bool {
 
 // Returns false, and does nothing, unless the seed's games are still as the player saw them.
 pub fn Journal.remove(edit self, seen: Entry) -> Bool {
+  claim result == ((old self).entry_named(seen.seed) == seen)
+  claim if not result { identical(self, old self) }
+
+  // Its row goes, and the others stay in their order.
+  claim if result {
+    @listed() == (old @entries).filter(entry => entry.seed != seen.seed).filter(is_listed)
+  }
+
+  // It's left with a blank worm, and no best game or score.
+  claim every seed: Seed {
+    if result and seed.name == seen.seed {
+      @game_for(seed).moves.is_empty()
+        and @best_try(seed) is none
+        and @entry_for(seed)?.best is none
+    }
+  }
+
+  // No other seed's games change, and no replay can pass for a first try.
+  claim every seed: Seed {
+    seed.name == seen.seed or @entry_for(seed) == (old self).entry_for(seed)
+  }
+
+  claim every seed: Seed {
+    if @kind_for(seed) == :first { (old self).kind_for(seed) == :first }
+  }
+
+  claim every seed: Seed {
+    if result and seed.name == seen.seed { @kind_for(seed) == :replay }
+  }
+
   if @entry_named(seen.seed) != seen { return false }
   @entries.retain(entry => entry.seed != seen.seed)
   @entries.insert(0, Entry { seed: seen.seed, moves: "", kind: :replay, is_removed: true })
@@ -190,6 +222,9 @@ fn Journal.record(edit self, game: Game, kind: TryKind?) {
       (old self).entry_for(game.seed)?.best is not some(best) or game.score().total() > best
     if game.is_over() and beats_the_best { found == Try { game, kind } }
   }
+
+  // Its seed is listed, even if it had been removed.
+  claim @entry_for(game.seed) is some(entry) and not entry.is_removed
 
   // The other seeds are left alone.
   claim every seed: Seed {

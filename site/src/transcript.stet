@@ -38,6 +38,7 @@ fn move_text(move: Move) -> Text {
 // it's a game that could really have happened.
 pub fn read(seed: Seed, text: Str) -> Game? {
   claim if result is some(game) { game.seed == seed }
+  claim if text.is_empty() { result == Game(seed) }
   claim every whole: Game {
     if spells(text.bytes, seed, whole) { result == whole }
   }
