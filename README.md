@@ -70,7 +70,7 @@ The page opens on today's worm, and **New game** gives a random one, or any seed
 - **Remove**, on any row of **My games**, asks first. It names the seed, its best score if it has one, and its unfinished game if that has any move. Nothing is removed until you confirm, and Cancel or Escape returns to the list.
 - The seed's best game, its best score and any unfinished game then go for good, in every tab. No other seed's games change, and nor does any link.
 - If another tab has changed the seed's games since the question was asked, nothing is removed, and the page asks again about what's there now.
-- **My games** stays open, with the other rows in their order. If a page of the list empties, you see the page before it.
+- **My games** stays open, with the other rows in their order. If a page of the list empties, you see the page before it. The focus moves to the next row's **Remove**, or the last's.
 - A page that's on that seed stays there, with a blank worm and roll 1 waiting. A friend stays in the race.
 - Opening a removed seed doesn't list it, and writing a number on it does. That game is a replay, and the best score counts only the games finished since.
 - In another tab, the seed's best game closes if it's open. A game that's being gone over stays until you leave it, and playing on from it lists the seed again, with no best score.
@@ -92,7 +92,7 @@ The page opens on today's worm, and **New game** gives a random one, or any seed
 - The early bird doesn't peek. On two seeds with one line and the same first rolls, it makes the same first moves, whatever is rolled later. It never gives up before its game is over.
 - Two games with one seed have the same roll on the same turn, however they've been played.
 - A friend's game is accepted only if it's a finished one, on the seed that it's read for.
-- An unfinished game is only ever saved over by one that has all of its moves. A tab that shows an out-of-date game can't change the saved one.
+- Unless you remove its seed, an unfinished game is only ever saved over by one that has all of its moves. A tab that shows an out-of-date game can't change the saved one.
 - A game's moves, written out for a link or a save, read back as that very game. Saving one seed leaves the others alone.
 - No move, and no **Same dice again**, lowers any seed's best score or loses its best game, even from an out-of-date tab or on an old save. The best game gives way only to one that scores more.
 - A best game is a finished one on its own seed, and has that seed's best score. A game that ends with a new best score becomes the best game.
@@ -103,6 +103,8 @@ The page opens on today's worm, and **New game** gives a random one, or any seed
 - The advice knows no later roll. Two games with one line, the same earlier moves and the same dice on a roll get the same advice there. On the bird's own game, it's always the move that the bird made.
 - Playing on is accepted exactly when the game used that roll, and the seed has no unfinished game with a move in it. What's saved is then an unfinished replay, with exactly the moves before that roll. A refusal changes nothing.
 - Playing on lowers no best score, loses no best game and no move of an unfinished game, and leaves the other seeds alone.
+- The page only removes a seed after you've confirmed a question. The journal accepts it exactly when the seed's games are still the ones that it's told you saw, and a refusal changes nothing.
+- A removed seed has a blank worm, and no best game or best score, and its next game is a replay. It leaves the list, where the others keep their order. No other seed's games change.
 
 ## Where the proofs stop
 
@@ -110,7 +112,7 @@ The page opens on today's worm, and **New game** gives a random one, or any seed
 - Wasted squares and lost bridges suppose that any roll could come. They take no account of a seed's real dice, or of the misses that are left.
 - A seed's line and dice are taken as given.
 - A game from a link is a legal one, but nothing shows who played it, or that its mark is true.
-- The claims on saves are about the journal that a tab reads just before it saves. A browser has no lock, so two tabs that save within a few milliseconds can lose one save. A tab that still runs a release from before best games were kept drops the marks and the earlier best games when it saves.
+- The claims on saves are about the journal that a tab reads just before it saves. A browser has no lock, so two tabs that save within a few milliseconds can lose one save. A tab that still runs a release from before best games were kept drops the marks and the earlier best games when it saves. One from before **Remove** lists a removed seed again as unfinished, though its games stay gone.
 - A first try is one by this browser's saves. Another browser, or one whose storage is cleared or full, doesn't know of a game that it hasn't saved.
 - A claim covers the calls that return. That the bird and the page never panic or hang is only tested.
 
@@ -119,6 +121,7 @@ The page opens on today's worm, and **New game** gives a random one, or any seed
 - All that the page draws and does. It's compared with a slow model of the rules, in paper.tests, through six whole games and at single turns of many more, all drawn at random. That covers which squares are shaded as dead, when a miss is offered, which bridges are faded, the scores, the miss risk and the pencil's preview.
 - What going over draws. Every player's move and one player's worm are compared with that model at each roll of six drawn games. Which rolls stand out, and where the marks go, are tested on the seed `fern`.
 - That going over saves nothing, stays on its game and keeps its keys to itself, and that playing on is given your game and not a rival's, and moves the page to its seed.
+- What the question before a removal says, that it's about the seed that goes, and that a second question can be canceled too. That a number lists a removed seed again, and what the list's pages, the focus and other tabs do.
 - Reading seeds, pasted links and typed numbers.
 - That the moves and the mark get through a link's address and the browser's storage, and that looking at a best game saves nothing.
 - That the first game on a seed is called a first try, that an old best score gets the game that equals it, and what happens when a save can't be read.
