@@ -77,54 +77,77 @@ The page opens on today's worm, and **New game** gives a random one, or any seed
 
 ## What's proved
 
+### Playing a game
+
 - The line visits every square exactly once, and each of its steps is to a square alongside.
 - Written numbers rise along the line. A number fits wherever the square is empty and the order would be kept.
 - A roll offers exactly the numbers that two of its dice spell.
 - While the game is on, a write is accepted exactly when the number is on offer and fits, and a miss exactly when nothing on offer fits anywhere. A refused move changes nothing, and no move changes any square but its own.
 - The game is over exactly when there have been three misses, or no square can be filled.
 - A square is dead exactly when it's empty and no possible roll could fill it, and it then stays dead.
-- The bridges found for a line are the pairs that are side by side and don't follow each other, and none is listed twice. Side by side means sharing an edge.
-- The count of wasted squares is exact. However the sheet is filled, that many stay empty, and some way of filling it leaves no more.
-- A bridge is lost exactly when it would earn nothing, whatever else was written.
-- Every game, even one from a link, has its seed's line and that line's bridges. Its sheet starts blank and holds just what its moves wrote, and each of those moves kept the rules with its own turn's dice. None came after the end.
+- The bridges are exactly the pairs of squares that share an edge and don't follow each other on the line.
+- The count of wasted squares is exact: it's the fewest that could be left empty.
+- A bridge counts as lost exactly when it could earn nothing, whatever else was written.
 - A game's score is 1 for each number, plus 2, 3 or 5 for each bridge whose last digits match, counted once. Writing a number always raises it.
-- A rival's running score is the score of just the moves made so far. It starts at 0, and ends at their final score.
-- The early bird doesn't peek. On two seeds with one line and the same first rolls, it makes the same first moves, whatever is rolled later. It never gives up before its game is over.
+
+### Rivals and links
+
 - Two games with one seed have the same roll on the same turn, however they've been played.
-- A friend's game is accepted only if it's a finished one, on the seed that it's read for.
-- Unless you remove its seed, an unfinished game is only ever saved over by one that has all of its moves. A tab that shows an out-of-date game can't change the saved one.
-- A game's moves, written out for a link or a save, read back as that very game. Saving one seed leaves the others alone.
-- No move, and no **Same dice again**, lowers any seed's best score or loses its best game, even from an out-of-date tab or on an old save. The best game gives way only to one that scores more.
-- A best game is a finished one on its own seed, and has that seed's best score. A game that ends with a new best score becomes the best game.
+- Every game, even one from a link, is played on its seed's worm, and starts blank. It holds just what its moves wrote. Each move kept the rules with its own turn's dice, and none came after the end.
+- A game's moves, written out for a link or a save, read back as that very game.
+- A friend's game is accepted only if it's a finished game on that seed.
+- A finished game is shared with its own mark: first try, replay or neither. A friend's game is a first try only if its mark says so.
+- A rival's running score is the score of just the moves made so far. It starts at 0, and ends at their final score.
+- The early bird doesn't peek: later rolls make no difference to its moves. It never gives up before its game is over.
+
+### Saved games
+
+- A move, or **Same dice again**, changes nothing if it's made in a tab whose game is out of date.
+- Neither of them lowers any seed's best score or loses its best game. The best game gives way only to one that scores more.
+- A best game is a finished one on its own seed, and has that seed's best score.
+- Saving a game leaves the other seeds alone, and replaces an unfinished game only with one that has all of its moves. A finished game that's saved with a new best score becomes the best game.
 - A game is saved as a first try only if its seed had no saved game, or if it goes on from a saved first try. Once a seed's game is a replay, or says neither, no later one is a first try.
-- A finished game's invitation has the same mark as the game, and a friend's game is a first try only if the mark that's read for it says so.
-- In going over, a player's game at a roll is the game of just their moves up to and including it, and the points and waste are the difference that the roll's move made. Whoever ended earlier has their whole game. The rolls run to the last that any player used, and a friend is a player exactly when their game is on that seed.
-- There's advice exactly where you wrote a number. It's a legal number and square on your worm as it stood before the roll, and its points and waste are those of making that move.
-- The advice knows no later roll. Two games with one line, the same earlier moves and the same dice on a roll get the same advice there. On the bird's own game, it's always the move that the bird made.
-- Playing on is accepted exactly when the game used that roll, and the seed has no unfinished game with a move in it. What's saved is then an unfinished replay, with exactly the moves before that roll. A refusal changes nothing.
+
+### Going over and playing on
+
+- At each roll, a player's game has just their moves up to and including that roll. The points and waste are what that roll's move added. Whoever ended earlier has their whole game.
+- The rolls run to the last that any player used. A friend is a player exactly when their game is on that seed.
+- There's advice exactly where you wrote a number. It's a legal move on your worm as it stood before the roll, and its points and waste are those of making that move.
+- The advice depends on no later roll. On the bird's own game, it's always the move that the bird made.
+- Playing on is accepted exactly when the game used that roll, and the seed has no unfinished game with a move in it. It begins an unfinished replay, with exactly the moves before that roll. A refusal changes nothing.
 - Playing on lowers no best score, loses no best game and no move of an unfinished game, and leaves the other seeds alone.
-- The page only removes a seed after you've confirmed a question. The journal accepts it exactly when the seed's games are still the ones that it's told you saw, and a refusal changes nothing.
-- A removed seed has a blank worm, and no best game or best score, and its next game is a replay. It leaves the list, where the others keep their order. No other seed's games change.
+
+### Removing
+
+- Nothing is removed until you've said yes. That the yes was about this seed, as its games now stand, is only tested.
+- A removed seed has a blank worm, and no best game or best score, and its next game is a replay. It leaves the list, where the others keep their order.
+- Removing a seed changes no other seed's games.
 
 ## Where the proofs stop
 
-- They're about the rules' answers. That the page asks the right question, and draws the answer, is only tested.
-- Wasted squares and lost bridges suppose that any roll could come. They take no account of a seed's real dice, or of the misses that are left.
-- A seed's line and dice are taken as given.
-- A game from a link is a legal one, but nothing shows who played it, or that its mark is true.
-- The claims on saves are about the journal that a tab reads just before it saves. A browser has no lock, so two tabs that save within a few milliseconds can lose one save. A tab that still runs a release from before best games were kept drops the marks and the earlier best games when it saves. One from before **Remove** lists a removed seed again as unfinished, though its games stay gone.
+- They cover the rules, and not the page. That the page gives the rules the right game, and draws their answer, is only tested.
+- They don't show that a move gets saved. That each move and each **Same dice again** is saved, and that the browser keeps it, is only tested.
+- They're about the saves as one tab has them, so a game can still be lost in these ways:
+  - A browser has no lock, so two tabs that save within a few milliseconds can lose one save.
+  - After a save has failed, as when storage is full, a tab may stop saving and stop seeing other tabs' changes. A reload then loses what it hadn't saved.
+  - If the saves can't be read, the next move starts them afresh, and earlier games and best scores are no longer listed. If just one seed's game can't be read, the next move on that seed replaces it.
+  - A tab that still runs a release from before best games were kept drops the marks and the earlier best games when it saves.
+- A tab that still runs a release from before **Remove** lists a removed seed as unfinished, though its games stay gone.
 - A first try is one by this browser's saves. Another browser, or one whose storage is cleared or full, doesn't know of a game that it hasn't saved.
-- A claim covers the calls that return. That the bird and the page never panic or hang is only tested.
+- A game from a link is a legal one, but nothing shows who played it, or that its mark is true.
+- Wasted squares and lost bridges suppose that any roll could come. They take no account of a seed's real dice, or of the misses that are left.
+- Nothing is proved about which line and dice a seed gets, or that the dice are fair.
+- That the bird and the page never crash or hang is only tested.
 
 ## What's only tested
 
 - All that the page draws and does. It's compared with a slow model of the rules, in paper.tests, through six whole games and at single turns of many more, all drawn at random. That covers which squares are shaded as dead, when a miss is offered, which bridges are faded, the scores, the miss risk and the pencil's preview.
 - What going over draws. Every player's move and one player's worm are compared with that model at each roll of six drawn games. Which rolls stand out, and where the marks go, are tested on the seed `fern`.
 - That going over saves nothing, stays on its game and keeps its keys to itself, and that playing on is given your game and not a rival's, and moves the page to its seed.
-- What the question before a removal says, that it's about the seed that goes, and that a second question can be canceled too. That a number lists a removed seed again, and what the list's pages, the focus and other tabs do.
+- What the question before a removal says, and that it's asked again, and can be canceled again, if another tab has played the seed. That a number lists a removed seed again, and what the list's pages, the focus and other tabs do.
 - Reading seeds, pasted links and typed numbers.
-- That the moves and the mark get through a link's address and the browser's storage, and that looking at a best game saves nothing.
-- That the first game on a seed is called a first try, that an old best score gets the game that equals it, and what happens when a save can't be read.
+- That a link has your seed, moves and mark, and that whoever opens it races that game. That looking at a best game saves nothing.
+- That the first game on a seed is called a first try, that an old save's best game is found, that an old best score gets the game that equals it, and what happens when a save can't be read.
 - The verdict on who won, and that two tabs keep up with each other.
 - That a held key makes one move, and that a turn, a roll that's gone over and the list of games fit on a phone.
 - That lines are twisty, that the dice fall in every way, that a seed keeps both from one release to the next, and that the bird plays well.
