@@ -36,6 +36,21 @@ pub fn play_moves(tab: BrowserTab, moves: [Move]) {
 // The numbers that are written on the board, from tail to head.
 pub fn inked(tab: BrowserTab) -> Text { tab.texts(css(".inked")).join(" ") }
 
+// Each row of My games, as its seed and its best score.
+pub fn my_games(tab: BrowserTab) -> List<Text> {
+  tab.click("My games")
+  cells = tab.texts(css("tbody tr > :not(:last-child)"))
+  tab.click("Close")
+  cells.chunks(2).map(row => row.join(" "))
+}
+
+pub fn remove_seed(tab: BrowserTab, seed: Str) {
+  tab.click("My games")
+  tab.click("Remove {seed}")
+  tab.click(css(".confirm button", text: "Remove"))
+  tab.click("Close")
+}
+
 pub fn steps_marked(tab: BrowserTab, class: Str, id_prefix: Str = "square") -> List<Step> {
   all_steps().filter(step => tab.count(css("#{id_prefix}-{step}.{class}")) == 1)
 }
