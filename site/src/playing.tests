@@ -33,6 +33,13 @@ pub fn play_moves(tab: BrowserTab, moves: [Move]) {
   }
 }
 
+// Goes to a seed without loading the page again.
+pub fn play_seed(tab: BrowserTab, seed: Str) {
+  tab.click("New game")
+  tab.paste("Or a seed of your own, or a friend's", seed)
+  tab.click("Play this seed")
+}
+
 // The numbers that are written on the board, from tail to head.
 pub fn inked(tab: BrowserTab) -> Text { tab.texts(css(".inked")).join(" ") }
 
