@@ -35,6 +35,11 @@ The page opens on today's worm, and **New game** gives a random one, or any seed
 - A friend's game is only in their link, so open that again to go on racing it.
 - If the saved games can't be read, or just this seed's, the page says so, and play goes on. The notice goes at the next save.
 
+### Saving
+
+- A game that the page shows is saved, or the page says that it isn't. When a save fails, as when storage is full, play goes on, and a notice stays above the worm until nothing is left unsaved. A reload before then loses what's unsaved.
+- Such a tab goes on following the others. Once there's room, its next move or removal saves all of its changes beside theirs. If another tab has played or removed the same seed meanwhile, what that tab saved stands.
+
 ### Best games
 
 - A seed's best game is the finished one with the highest score. On a tie, the earlier one stays. Playing the seed again, in any tab, never loses it or lowers the best score.
@@ -107,6 +112,7 @@ The page opens on today's worm, and **New game** gives a random one, or any seed
 - A best game is a finished one on its own seed, and has that seed's best score.
 - Saving a game leaves the other seeds alone, and replaces an unfinished game only with one that has all of its moves. A finished game that's saved with a new best score becomes the best game.
 - A game is saved as a first try only if its seed had no saved game, or if it goes on from a saved first try. Once a seed's game is a replay, or says neither, no later one is a first try.
+- When a tab's unsaved changes are merged with what's saved, nothing that another tab saved is undone, and a change is dropped only if another tab has saved that seed. That the merge is given the right journals is only tested.
 
 ### Going over and playing on
 
@@ -129,7 +135,6 @@ The page opens on today's worm, and **New game** gives a random one, or any seed
 - They don't show that a move gets saved. That each move and each **Same dice again** is saved, and that the browser keeps it, is only tested.
 - They're about the saves as one tab has them, so a game can still be lost in these ways:
   - A browser has no lock, so two tabs that save within a few milliseconds can lose one save.
-  - After a save has failed, as when storage is full, a tab may stop saving and stop seeing other tabs' changes. A reload then loses what it hadn't saved.
   - If the saves can't be read, the next move starts them afresh, and earlier games and best scores are no longer listed. If just one seed's game can't be read, the next move on that seed replaces it.
   - A tab that still runs a release from before best games were kept drops the marks and the earlier best games when it saves.
 - A tab that still runs a release from before **Remove** lists a removed seed as unfinished, though its games stay gone.
@@ -148,6 +153,7 @@ The page opens on today's worm, and **New game** gives a random one, or any seed
 - Reading seeds, pasted links and typed numbers.
 - That a link has your seed, moves and mark, and that whoever opens it races that game. That looking at a best game saves nothing.
 - That the first game on a seed is called a first try, that an old save's best game is found, that an old best score gets the game that equals it, and what happens when a save can't be read.
+- That a tab whose save has failed says so, follows other tabs, and saves once there's room. Two tabs are compared with a model through drawn moves, removals and reloads, while storage fills and frees.
 - The verdict on who won, and that two tabs keep up with each other.
 - That a held key makes one move, and that a turn, a roll that's gone over and the list of games fit on a phone.
 - That lines are twisty, that the dice fall in every way, that a seed keeps both from one release to the next, and that the bird plays well.
@@ -161,7 +167,7 @@ It's all in site/src, with each file's tests and styles beside it. The two long 
 | The rules | dice, line, sheet, scoring, seed, game |
 | Advice and rivals | outlook, effect, pencil, bird, contest, review |
 | Links and saving | transcript, tries, invitation, journal |
-| The page's state | session, keyboard |
+| The page's state | session, saves, keyboard |
 | The views | app, and the rest |
 
 The page uses Stet's look, icons, dialog, toasts, tabs, shortcuts and data table, and list_keys to step through rolls. The board doesn't use list_keys, which moves along one axis where the board has two. Going over chooses a worm by plain buttons, since tabs would take the arrow keys, and gives the moves as sentences and not as a table, so that a screen reader can say them at each step. The page leaves out tooltips, since the advice under the dice works by touch too. Help describes the keys in a sentence, because the shortcuts' own sheet would list every pair of digits.

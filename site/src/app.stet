@@ -11,6 +11,7 @@ import ./journal { Journal }
 import ./keyboard
 import ./masthead { Masthead }
 import ./save_notice { SaveNotice }
+import ./saves
 import ./scoreboard { Scoreboard }
 import ./session
 import ./tray { Tray }
@@ -20,6 +21,9 @@ const config = site.Config { base: "./" }
 // Nothing is removed until the player confirms.
 claim before session.remove(_) { dialog.confirm returned true }
 claim never uses Journal.remove except [session.remove]
+
+// Nothing is saved by a way that would lose a change without a warning.
+claim never uses Storage.set except [saves.change]
 
 view Page() {
   // This is kept here, since another tab can take the result off the page.

@@ -74,6 +74,15 @@ test "on a phone, the notice of an unreadable save is in view with the turn" {
   expect_turn_in_view(tab, 375, 667)
 }
 
+test "on a phone, the notice of an unsaved game is in view with the turn" {
+  tab = open_tab("/?seed=fern")
+  tab.resize(375, 667)
+  tab.set_storage_full(true)
+  play_moves(tab, [:write(54, 0)])
+  expect is_in_view(tab, ".alert", 375, 667)
+  expect_turn_in_view(tab, 375, 667)
+}
+
 test "nothing that's done at random breaks the page" {
   set_time_limit(120s)
   open_tab("/?seed=fern&friend=53a66b").run_random_steps(80)

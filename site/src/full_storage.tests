@@ -1,8 +1,9 @@
+import random { Rng }
 import test_tabs { BrowserTab, css, open_tab, role }
 import ./game { Move }
 import ./paper { drawn_moves, drawn_seed, paper_after }
-import ./playing { inked, my_games, play_moves, play_seed, remove_seed }
-import ./samples { game_b }
+import ./playing { inked, my_games, open_saved, play_moves, play_seed, remove_seed, save_of }
+import ./samples { game_a, game_b }
 
 with test_tabs
 
@@ -37,11 +38,59 @@ test "a tab whose save has failed sees a removal, and doesn't undo it" {
   expect my_games(first) == ["owner unfinished"] and inked(first) == "13 25"
 }
 
+test "if another tab has played or removed the same seed meanwhile, what it saved stands" {
+  (first, second) = (open_tab("/?seed=fern"), open_tab("/?seed=fern"))
+  play_moves(first, game_b[..1])
+  play_while_full(first, game_b[1..3])
+  is_removed = each(false, true)
+  if is_removed { remove_seed(second, "fern") } else { play_moves(second, game_a[1..]) }
+  expect inked(first) == if is_removed { "" } else { "54 66" }
+  play_seed(first, "owner")
+  play_moves(first, [:write(13, 1)])
+  expect my_games(second).join(", ")
+    == if is_removed { "owner unfinished" } else { "owner unfinished, fern 2" }
+}
+
+test "a tab whose save has failed erases nothing that it hasn't heard of" {
+  (seed, worm, listed) = each(("newt", "54 66", 2), ("fern", "", 1))
+  tab = open_tab("/?seed=fern")
+  play_while_full(tab, game_b[..1])
+  tab.store(:local, "wriggle-journal", save_of(seed, ""), is_heard: false)
+  play_moves(tab, game_b[1..2])
+  expect inked(tab) == worm
+  tab.reload()
+  expect inked(tab) == worm and my_games(tab).size == listed
+}
+
+test "an unsaved game can be removed, and leaves its seed as it was" {
+  tab = open_tab("/?seed=fern")
+  play_moves(tab, game_b[..1])
+  remove_seed(tab, "fern")
+  play_while_full(tab, game_b[..1])
+  remove_seed(tab, "fern")
+  expect inked(tab) == "" and tab.count(role(:alert)) == 0
+}
+
+test "a tab that couldn't save over an unreadable save follows the tab that does" {
+  first = open_saved("fern", "not json")
+  play_while_full(first, game_a[..1])
+  expect first.has_text(css("main"), "couldn't be read")
+  play_moves(open_tab("/?seed=owner"), [:write(13, 1)])
+  expect first.texts(role(:alert)) == ["Your latest changes aren't saved. Each move tries again."]
+  play_moves(first, game_a[1..])
+  first.reload()
+  expect my_games(first) == ["fern 2", "owner unfinished"] and first.count(css(".kind")) == 0
+}
+
 // With two tabs and two seeds, visits often meet.
 type Pick = Int where 0 <= it < 2
 type Deed = play | play_then_reload | remove_or_play
 data Visit { tab: Pick, seed: Pick, deed: Deed, is_full: Bool }
-type Visits = List<Visit> where it.size <= 10
+
+fn Visit.drawn(edit rng: Rng) -> Visit {
+  (tab, seed, deed) = (rng.below(2), rng.below(2), Deed.all[rng.below(Deed.all.size)])
+  Visit { tab, seed, deed, is_full: rng.below(2) == 0 }
+}
 
 // A seed's game is its first few drawn moves. It has none once it has been removed.
 data Progress { made: Size = 0, was_removed: Bool = false }
@@ -59,16 +108,16 @@ fn Model.change(edit self, visit: Visit, now: Progress) {
   }
 }
 
-test "however storage fills and frees, each tab shows what's saved, or warns of what isn't" (
-  visits: Visits,
-) {
+test "however storage fills and frees, each tab shows what's saved, or warns of what isn't" {
   set_time_limit(120s)
+  var rng = random.new(each(0..16))
   seeds = [drawn_seed(0), drawn_seed(1)]
   games = seeds.map(seed => drawn_moves(seed, :careful, 0))
   tabs = seeds.map(seed => open_tab("/?seed={seed.name}"))
   var on_seed: List<Pick> = [0, 1]
   var model = Model { saved: [Progress {}, Progress {}], unsaved: [[none, none], [none, none]] }
-  for visit in visits {
+  for _ in 0..10 {
+    visit = Visit.drawn(edit rng)
     tab = tabs[visit.tab]
     tab.set_storage_full(visit.is_full)
     play_seed(tab, seeds[visit.seed].name)

@@ -7,6 +7,7 @@ import ./best_game { BestGame }
 import ./journal { Entry }
 import ./popup { Popup }
 import ./save_notice { SaveNotice }
+import ./saves
 import ./session
 import ./tries { Try }
 
@@ -71,7 +72,7 @@ pub view History(on.close) {
         }
       </data_table.Table>
       if @table.page_count > 1 { <data_table.Footer table={@table}/> }
-    } else if not session.is_journal_unreadable {
+    } else if not saves.is_unreadable {
       <p class="empty">"Once you write a number, your game will be kept here."</p>
     }
   </Popup>

@@ -1,11 +1,17 @@
-// Says so when something that was saved can't be read. The next move saves over it.
+// Says so while something that was saved can't be read, or a change hasn't been saved.
+import ./saves
 import ./session
 
 pub view SaveNotice() {
-  if session.is_journal_unreadable or session.is_game_unreadable {
-    lost = if session.is_journal_unreadable { "games" } else { "game on this seed" }
+  if saves.is_unreadable or session.is_game_unreadable {
+    lost = if saves.is_unreadable { "games" } else { "game on this seed" }
     <p class="alert warning save-notice" role="alert">
       "Your saved {lost} couldn't be read, but you can still play."
+    </p>
+  }
+  if saves.has_unsaved {
+    <p class="alert warning save-notice" role="alert">
+      "Your latest changes aren't saved. Each move tries again."
     </p>
   }
 }

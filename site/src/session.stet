@@ -2,32 +2,28 @@
 import locale
 import random
 import router
-import storage
 import time
 import ./bird { birds_game }
 import ./contest { Entrant, Player, friend_from }
 import ./dice { Number }
 import ./game { Move }
 import ./invitation { Invitation }
-import ./journal { Entry, Journal, names_seed }
+import ./journal { Entry }
 import ./line { Step }
 import ./pencil { Pencil }
 import ./review { Review }
+import ./saves
 import ./seed { Seed }
 import ./tries { Try }
-
-const journal_key = "wriggle-journal"
 
 // This is read once, so that midnight doesn't take a game away from someone who's playing it.
 var opening_seed = todays_seed()
 
-live journal = storage.slot(journal_key, Journal {})
 live seed = Seed.read(router.query("seed") else "") else @opening_seed
-pub live latest_try = @journal.value.latest_try(@seed)
+pub live latest_try = saves.journal.latest_try(@seed)
 pub live game = @latest_try.game
-pub live played = @journal.value.listed()
-pub live is_journal_unreadable = @journal.is_unreadable
-pub live is_game_unreadable = @journal.value.is_damaged(@seed)
+pub live played = saves.journal.listed()
+pub live is_game_unreadable = saves.journal.is_damaged(@seed)
 
 pub var pencil = Pencil {}
 pub live preview = @pencil.preview(@game)
@@ -46,7 +42,7 @@ pub live entrants = [@you] + @rivals
 var shown_player = Player.you
 pub live shown = @rivals.first_where(rival => rival.player == @shown_player) else @you
 
-live is_removed = @journal.value.entry_named(@seed.name)?.is_removed == true
+live is_removed = saves.journal.entry_named(@seed.name)?.is_removed == true
 
 // A turn can also be ended by another tab, or left by the browser's Back button.
 task begin_turn {
@@ -66,7 +62,7 @@ pub fn any_seed() -> Seed {
   Seed.made_up(edit rng)
 }
 
-pub fn best_try(name: Str) -> Try? { @journal.value.best_try(try Seed.read(name)) }
+pub fn best_try(name: Str) -> Try? { saves.journal.best_try(try Seed.read(name)) }
 
 pub fn open(chosen: Seed) { router.push(Invitation { seed: chosen }.href()) }
 
@@ -84,31 +80,25 @@ pub fn pick_square(step: Step) {
 }
 
 pub fn play(move: Move) {
-  (seen, is_in_doubt) = (@game, may_have_played(@seed))
-  @journal.change(it => it.play(seen, move, is_in_doubt: is_in_doubt))
-}
-
-// A text that can't be read is moved to the second key by the next save.
-fn may_have_played(chosen: Seed) -> Bool {
-  texts = [Storage.get(:local, journal_key), Storage.get(:local, "{journal_key}.unread")]
-  @journal.is_unreadable or texts.any(text => text is some(saved) and names_seed(saved, chosen))
+  (seen, is_in_doubt) = (@game, saves.may_have_played(@seed))
+  saves.change(it => it.play(seen, move, is_in_doubt: is_in_doubt))
 }
 
 pub fn restart() {
   seen = @game
-  @journal.change(it => it.restart(seen))
+  saves.change(it => it.restart(seen))
 }
 
-pub fn is_under_way(chosen: Seed) -> Bool { @journal.value.is_under_way(chosen) }
+pub fn is_under_way(chosen: Seed) -> Bool { saves.journal.is_under_way(chosen) }
 
 pub fn listed_entry(name: Str) -> Entry? { @played.first_where(entry => entry.seed == name) }
 
 // Returns false if another tab has changed the seed's games since they were seen.
-pub fn remove(seen: Entry) -> Bool { @journal.change(it => it.remove(seen)) }
+pub fn remove(seen: Entry) -> Bool { saves.change(it => it.remove(seen)) }
 
 // Returns false if it's refused, as when another tab has just moved.
 pub fn play_on(review: Review, turn: Size) -> Bool {
-  if not @journal.change(it => it.play_on(review.own, turn)) { return false }
+  if not saves.change(it => it.play_on(review.own, turn)) { return false }
   if review.own.seed != @seed { router.push(review.invitation().href()) }
   Window.scroll("html", 0, 0)
   true

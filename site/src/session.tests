@@ -1,6 +1,6 @@
 import json
 import test_tabs { css, open_blank_tab, open_tab, role, wait }
-import ./journal { Entry }
+import ./journal { Entry, Journal }
 import ./playing { click_square, inked, open_saved, play_moves, save_of }
 import ./samples { short_game }
 
