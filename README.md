@@ -6,6 +6,7 @@ It's a web page written in Stet. Stet's pages are experimental, and this one has
 
     stet run --watch    # serves the page, and needs Node 22.15 or later
     stet test           # runs the tests, a few of them in Chromium
+    stet test --scripts # also runs the scripts in test/, which need `chromium` or CHROME_PATH
     stet prove          # proves the claims
     stet release        # writes the site to site/dist
 
@@ -39,6 +40,7 @@ The page opens on today's worm, and **New game** gives a random one, or any seed
 
 - A game that the page shows is saved, or the page says that it isn't. When a save fails, as when storage is full, play goes on, and a notice stays above the worm until nothing is left unsaved. A reload before then loses what's unsaved.
 - Such a tab goes on following the others. Once there's room, its next move or removal saves all of its changes beside theirs. If another tab has played or removed the same seed meanwhile, what that tab saved stands.
+- A move or a removal that's five seconds old outlasts a crash. The browser keeps a spare copy of the saves, and what a crash took comes back a moment after the page opens.
 
 ### Best games
 
@@ -135,6 +137,7 @@ The page opens on today's worm, and **New game** gives a random one, or any seed
 - They don't show that a move gets saved. That each move and each **Same dice again** is saved, and that the browser keeps it, is only tested.
 - They're about the saves as one tab has them, so a game can still be lost in these ways:
   - A browser has no lock, so two tabs that save within a few milliseconds can lose one save.
+  - A browser that refuses the spare copy, which is in IndexedDB, can lose a minute of saves if it's killed, and the page doesn't warn of that. So can a tab that still runs a release from before the spare.
   - If the saves can't be read, the next move starts them afresh, and earlier games and best scores are no longer listed. If just one seed's game can't be read, the next move on that seed replaces it.
   - A tab that still runs a release from before best games were kept drops the marks and the earlier best games when it saves.
 - A tab that still runs a release from before **Remove** lists a removed seed as unfinished, though its games stay gone.
@@ -154,6 +157,7 @@ The page opens on today's worm, and **New game** gives a random one, or any seed
 - That a link has your seed, moves and mark, and that whoever opens it races that game. That looking at a best game saves nothing.
 - That the first game on a seed is called a first try, that an old save's best game is found, that an old best score gets the game that equals it, and what happens when a save can't be read.
 - That a tab whose save has failed says so, follows other tabs, and saves once there's room. Two tabs are compared with a model through drawn moves, removals and reloads, while storage fills and frees.
+- That games outlast a crash. Page tests take away any number of saves after each kind of change, and test/crash.mjs kills a real Chromium.
 - The verdict on who won, and that two tabs keep up with each other.
 - That a held key makes one move, and that a turn, a roll that's gone over and the list of games fit on a phone.
 - That lines are twisty, that the dice fall in every way, that a seed keeps both from one release to the next, and that the bird plays well.
@@ -171,3 +175,5 @@ It's all in site/src, with each file's tests and styles beside it. The two long 
 | The views | app, and the rest |
 
 The page uses Stet's look, icons, dialog, toasts, tabs, shortcuts and data table, and list_keys to step through rolls. The board doesn't use list_keys, which moves along one axis where the board has two. Going over chooses a worm by plain buttons, since tabs would take the arrow keys, and gives the moves as sentences and not as a table, so that a screen reader can say them at each step. The page leaves out tooltips, since the advice under the dice works by touch too. Help describes the keys in a sentence, because the shortcuts' own sheet would list every pair of digits.
+
+The spare copy is kept by hand, and not by Stet's `:unsent` area. That has other keys, so the saves would have had to move, which can fail when storage is full, and would have hidden them from a tab that's still on an earlier release.

@@ -23,7 +23,7 @@ claim before session.remove(_) { dialog.confirm returned true }
 claim never uses Journal.remove except [session.remove]
 
 // Nothing is saved by a way that would lose a change without a warning.
-claim never uses Storage.set except [saves.change]
+claim never uses Storage.set except [saves.change, saves.keep_spare]
 
 view Page() {
   // This is kept here, since another tab can take the result off the page.

@@ -1,7 +1,9 @@
 // A browser that's killed loses its latest texts, and keeps its files. test/crash.mjs kills a real
 // one.
 import test_tabs { BrowserTab, css, open_blank_tab, open_tab, wait }
-import ./playing { go_to_roll, inked, my_games, play_moves, play_seed, remove_seed }
+import ./playing {
+  go_to_roll, inked, my_games, open_saved, play_moves, play_seed, remove_seed, save_of,
+}
 import ./samples { game_a }
 
 with test_tabs
@@ -68,4 +70,75 @@ test "whatever was last done, and however much a crash takes, the games come bac
     tab.visit("/?seed=fern")
     expect games_in(tab) == games and tab.count(css(".alert")) == 0
   }
+}
+
+// Plays A, and crashes with none of it on disk.
+fn crash_after_a() -> BrowserTab {
+  tab = open_tab("/?seed=fern")
+  play_moves(tab, game_a)
+  crash(tab, Texts())
+}
+
+test "if there's no room to put a game back, the page says so, and a later one still can" {
+  tab = crash_after_a()
+  tab.set_storage_full(true)
+  tab.visit("/?seed=fern")
+  expect inked(tab) == "54 66" and tab.has_text(css("main"), "aren't saved")
+  tab.set_storage_full(false)
+  tab.reload()
+  expect inked(tab) == "54 66" and tab.count(css(".alert")) == 0
+}
+
+test "putting games back leaves a seed that an older release has saved since the crash" {
+  tab = crash_after_a()
+  tab.store(:local, "wriggle-journal", save_of("owner", "13b"))
+  tab.visit("/?seed=fern")
+  expect my_games(tab) == ["owner unfinished", "fern 2"]
+}
+
+test "with no crash, nothing is put back over what an older release has saved" {
+  tab = open_tab("/?seed=fern")
+  play_moves(tab, game_a[..1])
+  tab.store(:local, "wriggle-journal", save_of("fern", "54a66b"))
+  tab.reload()
+  expect inked(tab) == "54 66"
+}
+
+test "the latest moves of two tabs both outlast a crash" {
+  (first, second) = (open_tab("/?seed=fern"), open_tab("/?seed=owner"))
+  play_moves(first, game_a[..1])
+  play_moves(second, [:write(13, 1)])
+  on_disk = texts_of(first)
+  play_moves(second, [:write(25, 7)])
+  play_moves(first, game_a[1..])
+  second.close()
+  tab = crash(first, on_disk)
+  tab.visit("/?seed=owner")
+  expect inked(tab) == "13 25" and my_games(tab) == ["fern 2", "owner unfinished"]
+}
+
+test "a removed seed's moves aren't left in the spare" {
+  tab = open_tab("/?seed=fern")
+  play_moves(tab, game_a)
+  expect tab.stored_file("wriggle-spare")?.text().contains("54a66b") == true
+  remove_seed(tab, "fern")
+  expect tab.stored_file("wriggle-spare")?.text().contains("54a66b") == false
+}
+
+test "a save from before there was a spare has its games, marks and removals" {
+  removed = `{"seed":"owner","moves":"","kind":"replay","is_removed":true}`
+  best = `"best":4,"earlier_best":{"moves":"54a66y61b65c","kind":"first"}`
+  fern = `{"seed":"fern","moves":"54a","kind":"replay",` + best + `}`
+  tab = open_saved("fern", `{"entries":[` + removed + "," + fern + `]}`)
+  expect tab.count(css(".alert")) == 0 and tab.texts(css("#square-0")) == ["54"]
+  expect my_games(tab) == ["fern 4"]
+  tab.click("My games")
+  tab.click("View the best game on fern")
+  expect tab.value("Link").ends_with("/?seed=fern&friend=54a66y61b65c&try=first")
+  tab.visit("/?seed=owner")
+  play_moves(tab, [:write(13, 1)])
+  tab.reload()
+  expect my_games(tab) == ["owner unfinished", "fern 4"]
+  expect tab.stored(:local, "wriggle-journal")
+    == `{"entries":[{"seed":"owner","moves":"13b","kind":"replay"},` + fern + `]}`
 }
