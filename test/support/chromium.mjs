@@ -106,6 +106,10 @@ class Tab {
     return this.run((all) => [...document.querySelectorAll(all)].map((it) => it.innerText.trim()), selector);
   }
 
+  resize(width, height) {
+    return this.send("Emulation.setDeviceMetricsOverride", { width, height, deviceScaleFactor: 1, mobile: false });
+  }
+
   // Presses the button that has this label or this id, once there is one.
   async press(name) {
     const pressed = (name) => {
