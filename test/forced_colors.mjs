@@ -19,7 +19,7 @@ async function look(tab, selector) {
     const canvas = new OffscreenCanvas(picture.width, picture.height).getContext("2d");
     canvas.drawImage(picture, 0, 0);
     const linear = (it) => (it <= 10 ? it / 3294 : ((it / 255 + 0.055) / 1.055) ** 2.4);
-    return [...(document.querySelector("dialog") ?? document).querySelectorAll(all)].map((element) => {
+    return [...([...document.querySelectorAll("dialog[open]")].at(-1) ?? document).querySelectorAll(all)].map((element) => {
       const { x, y, width, height } = element.getBoundingClientRect();
       const { data } = canvas.getImageData(x + width / 4, y + height / 4, width / 2, height / 2);
       const lights = [];
@@ -47,6 +47,19 @@ async function expectMisses(tab, marked) {
 async function expectTopButtons(tab) {
   const seen = (await look(tab, "nav button")).filter((it) => contrast(it) > 4.5);
   assert.deepEqual(seen.map((it) => it.name), ["New game", "Share", "My games", "How to play"]);
+}
+
+// Whatever is on the screen, each drawing whose colors mean something is as light or dark as it is
+// without forced colors, and each button that can be pressed stands out.
+async function expectNothingLost(tab, theme) {
+  const drawings = ".spot, .bar, .tile, .bead";
+  await setColors(tab, "none", theme);
+  const usual = await look(tab, drawings);
+  await setColors(tab, "active", theme);
+  const changed = (await look(tab, drawings)).filter((it, at) => Math.abs(typical(it) - typical(usual[at])) > 0.05);
+  const buttons = await look(tab, "button:enabled:not([aria-disabled=true], .square)");
+  const faint = buttons.filter((it) => contrast(it) < 3);
+  assert.deepEqual([...changed, ...faint].map((it) => it.name), []);
 }
 
 for (const theme of ["light", "dark"]) {
@@ -80,5 +93,21 @@ for (const theme of ["light", "dark"]) {
     await tab.press("Next roll");
     await expectShaded(tab, Array.from({ length: 21 }, (_, at) => at + 4));
     await tab.press("Close");
+  });
+
+  await afresh(async (tab) => {
+    await tab.visit("fern&friend=53a66b");
+    await tab.play([[54, 1]]);
+    const presses = ["64", "square-19", "How to play", "Close", "square-1", "66", "Write 66"];
+    presses.push("Early bird", "Go over it", "Next roll", "Friend", "Close", "New game", "Close");
+    presses.push("My games", "Remove fern", "Cancel", "Close", "Share", "Close");
+    for (const name of presses) {
+      await tab.press(name);
+      await expectNothingLost(tab, theme);
+    }
+    await tab.press("My games");
+    await tab.press("View the best game on fern");
+    await expectNothingLost(tab, theme);
+    await tab.visit("fern");
   });
 }
