@@ -34,6 +34,7 @@ The page opens on today's worm, and **New game** gives a random one, or any seed
 - Today's seed is the date on your own device. A reload after midnight opens the new day's worm, and the old game is under **My games**.
 - Capitals in a seed don't count, and any run of spaces or hyphens between its words counts as one hyphen. Seeds that only sound or look alike, such as "mossyturnip" and "mossy turnip", have different dice.
 - A friend's game is only in their link, so open that again to go on racing it.
+- In high contrast, the worm, the dice, the misses taken and the race's bars keep their own colors, and the rest takes the theme's.
 - If the saved games can't be read, or just this seed's, the page says so, and play goes on. The notice goes at the next save.
 
 ### Saving
@@ -160,6 +161,7 @@ The page opens on today's worm, and **New game** gives a random one, or any seed
 - That games outlast a crash. Page tests take away any number of saves after each kind of change, and test/crash.mjs kills a real Chromium.
 - The verdict on who won, and that two tabs keep up with each other.
 - That a held key makes one move, and that a turn, a roll that's gone over and the list of games fit on a phone.
+- That high contrast marks the right misses and dead squares, and hides no button. test/forced_colors.mjs looks at the pixels, in Chromium's emulation of it.
 - That lines are twisty, that the dice fall in every way, that a seed keeps both from one release to the next, and that the bird plays well.
 
 ## The code

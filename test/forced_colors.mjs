@@ -99,7 +99,7 @@ for (const theme of ["light", "dark"]) {
     await tab.visit("fern&friend=53a66b");
     await tab.play([[54, 1]]);
     const presses = ["64", "square-19", "How to play", "Close", "square-1", "66", "Write 66"];
-    presses.push("Early bird", "Go over it", "Next roll", "Friend", "Close", "New game", "Close");
+    presses.push("Early bird", "Go over it", "Next roll", "Next roll", "Friend", "Close", "New game", "Close");
     presses.push("My games", "Remove fern", "Cancel", "Close", "Share", "Close");
     for (const name of presses) {
       await tab.press(name);

@@ -32,3 +32,8 @@ main > :global(.save-notice) { grid-column: 1 / -1; margin: 0; }
 @media (max-width: 60rem) and (orientation: landscape) {
   main { grid-template-columns: minmax(0, max(19rem, 100dvh - 6rem)) minmax(0, 21rem); gap: 1rem; }
 }
+
+/* The panels lose their paper, and the pebbles would show through them. */
+@media (forced-colors: active) {
+  .garden { background-image: none; }
+}

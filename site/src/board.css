@@ -1,4 +1,5 @@
-.board { position: relative; container-type: inline-size; }
+/* Its colors and shading are the game, so they're kept in high contrast. */
+.board { position: relative; container-type: inline-size; forced-color-adjust: none; }
 svg { display: block; width: 100%; overflow: visible; }
 
 .squares {

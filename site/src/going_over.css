@@ -38,3 +38,7 @@
   .spread { grid-template: auto 1fr / minmax(0, 1fr); }
   .plot { justify-self: center; width: min(100%, max(14rem, 100dvh - 24.5rem)); }
 }
+
+@media (forced-colors: active) {
+  .rolls [aria-current="true"] { background: Highlight; color: HighlightText; }
+}

@@ -232,7 +232,9 @@ pub fn Journal.merged(self, before: Journal, now: Journal) -> Journal {
 
   (own, was, saved) = (@by_name(), before.by_name(), now.by_name())
   kept = @entries.filter(entry => keeps_own(entry.seed, own, was, saved))
-  Journal { entries: kept + now.entries.filter(entry => not keeps_own(entry.seed, own, was, saved)) }
+  Journal {
+    entries: kept + now.entries.filter(entry => not keeps_own(entry.seed, own, was, saved)),
+  }
 }
 
 type EntriesByName = Map<Text, Entry>

@@ -31,3 +31,8 @@ nav button:hover { background: #ffffffa0; }
   nav button { padding-inline: 0.55rem; }
   h1::after, nav span { display: none; }
 }
+
+/* The buttons take the theme's color, which may be as pale as the sky. */
+@media (forced-colors: active) {
+  header { background-image: url(../grass.svg), none; }
+}

@@ -28,7 +28,11 @@ pub view Scoreboard() {
 
 view Misses(count: Int) {
   <span class="misses" role="img" aria-label="{count} of {miss_limit}">
-    for miss in 0..miss_limit { <span class="miss" class.taken={miss < count}>"×"</span> }
+    for miss in 0..miss_limit {
+      <span class="miss" class.taken={miss < count}>
+        if miss < count { "×" }
+      </span>
+    }
   </span>
 }
 

@@ -4,6 +4,7 @@
   place-items: center;
   width: 100%;
   height: 100%;
+  border: none;
   background: none;
   opacity: 1;
   outline: none;
