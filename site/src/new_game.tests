@@ -1,5 +1,5 @@
-import test_tabs { css, open_tab, wait }
-import ./playing { click_square, inked, play_moves }
+import test_tabs { css, open_tab, role, wait }
+import ./playing { click_square, dice_shown, inked, play_moves, play_seed }
 import ./samples { short_game }
 
 with test_tabs
@@ -75,4 +75,40 @@ test "a pasted link says which try it has" {
   tab.type(field, "Beat https://example.com/?seed=fern&friend=53a66b&try={mark}. Good luck!")
   tab.click("Play this seed")
   expect tab.texts(css(".friend .kind, .friend .points")) == [label, "0 of 2"]
+}
+
+test "a link that runs into the rest of its message is refused, with a word on why" {
+  message = each(
+    "Beat me https://example.com/?seed=fern😀",
+    "Try https://example.com/?seed=fern—it's fun",
+    "Try *https://example.com/?seed=fern*",
+    "Schau „https://example.com/?seed=fern“",
+    "来玩 https://example.com/?seed=fern，很好玩",
+    "[https://example.com/?seed=fern](https://example.com/?seed=fern)",
+  )
+  tab = open_tab("/?seed=owner")
+  tab.click("New game")
+  tab.paste(field, message)
+  tab.press("enter")
+  expect tab.address() == "/?seed=owner" and tab.is_disabled("Play this seed")
+  expect tab.texts(role(:alert))
+    == ["It isn't clear where that link ends. Paste the link alone, with nothing around it."]
+}
+
+test "a link whose end is plain, or that's pasted alone, is played" {
+  (pasted, seed, dice, friend) = each(
+    ("Try https://example.com/?seed=fern!", "fern", [4, 3, 5], ""),
+    ("Try https://example.com/?seed=fern%F0%9F%98%80 now", "fern😀", [2, 6, 1], ""),
+    ("https://example.com/?seed=café", "café", [5, 5, 3], ""),
+    (
+      "Beat me https://example.com/?seed=fern&friend=54a66y61b65c&try=first!",
+      "fern",
+      [4, 3, 5],
+      "first try 0 of 4",
+    ),
+  )
+  tab = open_tab("/?seed=owner")
+  play_seed(tab, pasted)
+  expect tab.texts(css(".seed b")) == [seed] and dice_shown(tab, ".tray") == dice
+  expect tab.texts(css(".friend .kind, .friend .points")).join(" ") == friend
 }
