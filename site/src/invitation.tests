@@ -51,6 +51,39 @@ test "what's written around a link doesn't change it" (
     == invitation
 }
 
+// README.md's limit: these could all be more of the link.
+fn could_be_more_link(after: Str) -> Bool {
+  word = unicode.split_prefix_where(after, char => not char.is_space()).0
+  (run_on, parameters) = word.cut('#').0.cut('&')
+  if parameters?.has('=') == true { return not run_on.contains("://") }
+  kept = if run_on == word { without_closing_marks(word) } else { run_on }
+  plain = "abcdefghijklmnopqrstuvwxyzABCDEFGHIJKLMNOPQRSTUVWXYZ0123456789-._~%+"
+  not kept.is_empty() and kept.chars.all(char => plain.contains("{char}"))
+}
+
+const scraps: List<Text> = [
+  " ", "a", "7", "-", ".", "!", ")", "*", "é", "😀", "，", "“", "\u{200b}", "#", "&", "=", "?", "/",
+  "](", "https://example.com/?seed=newt",
+]
+
+type Scrap = Int where 0 <= it < scraps.size
+
+test "whatever follows a link in a message, it gives its own dice or is refused" (
+  name: Text,
+  has_moves: Bool,
+  picks: List<Scrap>,
+  last: Text,
+) {
+  seed = Seed.read(name) else return
+  after = "{each(scraps)}{picks.map(pick => scraps[pick]).join("")}{last}"
+  if not has_moves and could_be_more_link(after) { return }
+  link = "https://example.com/{invitation_to(seed, has_moves, none).href()}"
+  for before in ["Try ", "*", "来玩"] {
+    found = Invitation.read("{before}{link}{after}") else continue
+    expect found.seed == seed
+  }
+}
+
 test "a link that has no seed gives no game" (path: Text, message: Message) {
   link = "https://example.com/{path.percent_encode()}{each("", "?from=chat", "#?seed=newt")}"
   expect Invitation.read(link) is none
