@@ -37,6 +37,15 @@ The page opens on today's worm, and **New game** gives a random one, or any seed
 - In high contrast, the worm, the dice, the misses taken and the race's bars keep their own colors, and the rest takes the theme's.
 - If the saved games can't be read, or just this seed's, the page says so, and play goes on. The notice goes at the next save.
 
+### Pasted links
+
+- A link that's pasted alone plays as if it were opened.
+- In a message, the first link that has a seed is played, without any closing punctuation. If it ends with its seed, and that still has anything but unaccented English letters, digits and `- . _ ~ % +`, the page can't know where the link ends. It starts nothing, and says to paste the link alone. Only another parameter, such as `&friend=…`, shows that a link goes on past its seed. A `#` doesn't.
+- So a link that **Share** made gives its own dice or is refused, with one limit: text that runs straight on from it, and could be more of the link, is taken as that. This is so when:
+  - the text has only those characters, up to any `#` or `&`, as in `?seed=fern-enjoy` or `?seed=fern...ok`;
+  - it has a parameter of its own, as in `?seed=fern😀&a=b`;
+  - the message begins with the link and has no space, as `https://example.com/?seed=fern😀` does, since that's a link alone.
+
 ### Saving
 
 - A game that the page shows is saved, or the page says that it isn't. When a save fails, as when storage is full, play goes on, and a notice stays above the worm until nothing is left unsaved. A reload before then loses what's unsaved.
@@ -154,7 +163,7 @@ The page opens on today's worm, and **New game** gives a random one, or any seed
 - What going over draws. Every player's move and one player's worm are compared with that model at each roll of six drawn games. Which rolls stand out, and where the marks go, are tested on the seed `fern`.
 - That going over saves nothing, stays on its game and keeps its keys to itself, and that playing on is given your game and not a rival's, and moves the page to its seed.
 - What the question before a removal says, and that it's asked again, and can be canceled again, if another tab has played the seed. That a number lists a removed seed again, and what the list's pages, the focus and other tabs do.
-- Reading seeds, pasted links and typed numbers.
+- Reading seeds, pasted links and typed numbers. That a shared link gives its own dice or is refused is tried on drawn seeds and messages.
 - That a link has your seed, moves and mark, and that whoever opens it races that game. That looking at a best game saves nothing.
 - That the first game on a seed is called a first try, that an old save's best game is found, that an old best score gets the game that equals it, and what happens when a save can't be read.
 - That a tab whose save has failed says so, follows other tabs, and saves once there's room. Two tabs are compared with a model through drawn moves, removals and reloads, while storage fills and frees.

@@ -32,19 +32,54 @@ pub fn Invitation.href(self) -> Href {
 // Someone who is asked for a seed may well paste a link, or the whole message that it came in.
 // Neither is ever read as a seed, which would have other dice.
 pub fn Invitation.read(typed: Str) -> Invitation? {
-  words = unicode.words(typed)
-  is_bare_link = words is [only] and only.starts_with("http")
-  for word in words {
-    query = query_of(if is_bare_link { word } else { without_closing_marks(word) })
-    name = url.find_param(query, "seed") else continue
+  if has_unclear_link(typed) { return none }
+  if seed_query(typed) is some(query) {
     return Invitation {
-      seed: try Seed.read(name),
+      seed: try Seed.read(try url.find_param(query, "seed")),
       moves: url.find_param(query, "friend"),
       kind: TryKind.from_name(url.find_param(query, "try") else ""),
     }
   }
 
   if has_link(typed) { none } else { Invitation { seed: try Seed.read(typed) } }
+}
+
+// Whether a link in a message ends with a seed that may have run on into the message.
+pub fn has_unclear_link(typed: Str) -> Bool {
+  if is_lone_link(typed) { return false }
+  parameters = (seed_query(typed) else return false).split('&').list()
+  at = parameters.find_where(has_seed) else panic("the query has a seed")
+  name = parameters[at].cut('=').1 else ""
+
+  // Another parameter shows where the seed ends, unless it belongs to a second link.
+  is_last = has_link(name) or not parameters[at + 1..].any(it => it.has('='))
+  is_last and not name.chars.all(is_plain)
+}
+
+// The query of the first link that has a seed.
+fn seed_query(typed: Str) -> Str? {
+  words = unicode.words(typed)
+  is_bare_link = words is [only] and only.starts_with("http")
+  for word in words {
+    query = query_of(if is_bare_link { word } else { without_closing_marks(word) })
+    if has_seed(query) { return query }
+  }
+
+  none
+}
+
+fn has_seed(query: Str) -> Bool { url.find_param(query, "seed") is not none }
+
+// A link may have been copied without its "https://".
+fn is_lone_link(typed: Str) -> Bool {
+  [word] = unicode.words(typed) else return false
+  if has_link(word) { return word.lower_ascii().starts_with("http") }
+  word.cut('?').0.chars.all(char => is_plain(char) or char is '/' | ':')
+}
+
+// An invitation's link spells every seed with just these characters.
+fn is_plain(char: Char) -> Bool {
+  char is 'a'..='z' | 'A'..='Z' | '0'..='9' | '-' | '.' | '_' | '~' | '%' | '+'
 }
 
 pub fn has_link(typed: Str) -> Bool { typed.contains("://") }

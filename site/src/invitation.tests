@@ -84,6 +84,34 @@ test "whatever follows a link in a message, it gives its own dice or is refused"
   }
 }
 
+test "a link that's alone, or that goes on past its seed, may have any seed" {
+  typed = each(
+    " https://example.com/?seed=café\n",
+    "HTTPS://example.com/?seed=café",
+    "example.com:8080/wriggle/?seed=café",
+    "Try https://example.com/?seed=café&friend=53a66b!",
+    "Try https://example.com/?from=chat&seed=café&lang=fr",
+  )
+  expect Invitation.read(typed)?.seed.name == "café"
+}
+
+test "a link in a message is refused if its seed comes last, and isn't plain" {
+  typed = each(
+    "Try https://example.com/?seed=café",
+    "Try https://example.com/?friend=53a66b&seed=fern😀",
+    "Try https://example.com/?seed=fern😀#wriggle",
+    "Try https://example.com/?seed=fern—Q&A",
+    "Try https://example.com/?seed=fern，https://example.com/?seed=newt&friend=53a66b",
+    "*example.com/?seed=fern*",
+  )
+  expect has_unclear_link(typed) and Invitation.read(typed) is none
+}
+
+test "a seed in a message may have every plain character" {
+  expect Invitation.read("Try https://example.com/?seed=azAZ09-._~%21+b.")?.seed.name
+    == "azaz09-._~!-b"
+}
+
 test "a link that has no seed gives no game" (path: Text, message: Message) {
   link = "https://example.com/{path.percent_encode()}{each("", "?from=chat", "#?seed=newt")}"
   expect Invitation.read(link) is none

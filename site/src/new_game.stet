@@ -1,5 +1,5 @@
 import router
-import ./invitation { Invitation, has_link }
+import ./invitation { Invitation, has_link, has_unclear_link }
 import ./popup { Popup }
 import ./seed { Seed }
 import ./session
@@ -31,7 +31,11 @@ pub view NewGame(on.close) {
         "Or a seed of your own, or a friend's"
         <input placeholder="mossy-turnip-421" autocapitalize="none" value={edit @typed}/>
       </label>
-      if @invitation is none and has_link(@typed) {
+      if has_unclear_link(@typed) {
+        <p class="alert warning" role="alert">
+          "It isn't clear where that link ends. Paste the link alone, with nothing around it."
+        </p>
+      } else if @invitation is none and has_link(@typed) {
         <p class="alert warning" role="alert">
           "That link has no seed in it. Try opening it instead."
         </p>
