@@ -67,6 +67,22 @@ test "on a phone, all that a turn needs stays in view through a drawn game" {
   }
 }
 
+// Opens B's result on a phone, and scrolls down to its last buttons.
+fn scroll_to_end_of_result() -> BrowserTab {
+  tab = open_saved("fern", save_of("fern", "54a66y61b65c"))
+  tab.resize(375, 667)
+  tab.scroll_by(css(".total"), 0.0, 400.0)
+  expect is_in_view(tab, ".ending .pair", 375, 667) and not is_in_view(tab, ".board", 375, 667)
+  tab
+}
+
+test "on a phone, Same dice again begins with the whole worm and the roll in view" {
+  set_time_limit(120s)
+  tab = scroll_to_end_of_result()
+  tab.click("Same dice again")
+  expect_turn_in_view(tab, 375, 667)
+}
+
 test "on a phone, the notice of an unreadable save is in view with the turn" {
   tab = open_saved("fern", each("not json", save_of("fern", "11a")))
   tab.resize(375, 667)
