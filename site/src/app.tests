@@ -1,6 +1,6 @@
 import test_tabs { BrowserTab, css, open_tab }
 import ./paper { drawn_moves, drawn_seed }
-import ./playing { click_square, is_in_view, open_saved, play_moves, save_of }
+import ./playing { click_square, is_in_view, open_saved, play_moves, remove_seed, save_of }
 
 with test_tabs
 
@@ -80,6 +80,23 @@ test "on a phone, Same dice again begins with the whole worm and the roll in vie
   set_time_limit(120s)
   tab = scroll_to_end_of_result()
   tab.click("Same dice again")
+  expect_turn_in_view(tab, 375, 667)
+}
+
+type Beginning = other_worm | playing_on | other_tab_restarts | other_tab_removes
+
+test "on a phone, however else a game takes the result's place, its turn is in view" {
+  set_time_limit(120s)
+  beginning = each(Beginning.all)
+  tab = scroll_to_end_of_result()
+  match beginning {
+    :other_worm => tab.click("Another worm")
+    :playing_on => for label in ["Go over it", "Play on from here"] { tab.click(label) }
+    :other_tab_restarts => open_tab("/?seed=fern").click("Same dice again")
+    :other_tab_removes => remove_seed(open_tab("/"), "fern")
+  }
+
+  expect tab.is_visible("Roll 1")
   expect_turn_in_view(tab, 375, 667)
 }
 
