@@ -169,7 +169,7 @@ The page opens on today's worm, and **New game** gives a random one, or any seed
 - That a tab whose save has failed says so, follows other tabs, and saves once there's room. Two tabs are compared with a model through drawn moves, removals and reloads, while storage fills and frees.
 - That games outlast a crash. Page tests take away any number of saves after each kind of change, and test/crash.mjs kills a real Chromium.
 - The verdict on who won, and that two tabs keep up with each other.
-- That a held key makes one move, and that a turn, a roll that's gone over and the list of games fit on a phone.
+- That a held key makes one move, and that a turn, a roll that's gone over and the list of games fit on a phone, where a game that follows a result begins with its whole turn in view.
 - That high contrast marks the right misses and dead squares, and hides no button. test/forced_colors.mjs looks at the pixels, in Chromium's emulation of it.
 - That lines are twisty, that the dice fall in every way, that a seed keeps both from one release to the next, and that the bird plays well.
 

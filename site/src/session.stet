@@ -52,6 +52,13 @@ task begin_turn {
   @shown_player = :you
 }
 
+// On a phone, a result's buttons are a long way below the worm's head.
+task begin_at_the_top {
+  run while not @game.is_over()
+
+  Window.scroll("html", 0, 0)
+}
+
 pub fn todays_seed() -> Seed {
   now = Clock.now()
   Seed.of_day(locale.local_date(now) else time.date(now))
