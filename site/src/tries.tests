@@ -66,3 +66,12 @@ test "a tab that missed a game, and the damage to its save, doesn't call the nex
   play_moves(tab, game_a)
   expect tab.is_visible("No squares left to fill") and said_of_try(tab) == ""
 }
+
+test "a save whose list is misnamed can't be read, and its seeds have no first try" {
+  tab = open_saved("owner", `{"entrees":[{"seed":"fern","moves":"54a66b","best":2}]}`)
+  expect tab.texts(css(".alert")) == ["Your saved games couldn't be read, but you can still play."]
+  play_moves(tab, [:write(13, 1)])
+  tab.visit("/?seed=fern")
+  play_moves(tab, game_a)
+  expect tab.is_visible("No squares left to fill") and said_of_try(tab) == ""
+}
