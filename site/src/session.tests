@@ -98,15 +98,19 @@ test "someone who has nothing saved gets no notice" {
   expect tab.count(css(".alert")) == 0
 }
 
-// Each byte of the save in turn is the last one kept, or is spoiled.
-test "wherever a save is cut short, or its moves are spoiled, the page says so" {
+// Each byte of the save in turn is the last one kept, or is spoiled. A spoiled name is another
+// seed's.
+test "wherever a save is cut short, or spoiled outside its seed's name, the page says so" {
   set_time_limit(120s)
-  (before, after) = (`{"entries":[{"seed":"fern","moves":"`, `"}]}`)
-  saved = "{before}54a64h61d{after}"
+  saved = save_of("fern", "54a64h61d")
+  name_at = saved.find_bytes("fern") else panic("the save names its seed")
   tab = open_tab("/?seed=fern")
   for at in 0..saved.size {
     var damaged: List<Text> = [saved[..at]]
-    if at >= before.size { damaged.push("{saved[..at]}~{saved[at + 1..]}") }
+    if not (name_at <= at < name_at + "fern".size) {
+      damaged.push("{saved[..at]}~{saved[at + 1..]}")
+    }
+
     for text in damaged {
       tab.store(:local, "wriggle-journal", text)
       expect tab.has_text(css(".garden"), "couldn't be read") and tab.is_visible("Roll 1")
@@ -115,6 +119,12 @@ test "wherever a save is cut short, or its moves are spoiled, the page says so" 
 
   tab.store(:local, "wriggle-journal", saved)
   expect inked(tab) == "54 61 64" and tab.count(css(".alert")) == 0
+}
+
+test "JSON that has no list of entries can't be read, and an empty list can" {
+  saved = each("\{}", "[]", "null", `{"entries":null}`, `{"entries":{}}`, `{"entries":[]}`)
+  tab = open_saved("fern", saved)
+  expect tab.has_text(css("main"), "couldn't be read") == (saved != `{"entries":[]}`)
 }
 
 test "a tab that was open when the save was spoiled still has its games, and saves them again" {
