@@ -35,7 +35,7 @@ The page opens on today's worm, and **New game** gives a random one, or any seed
 - Capitals in a seed don't count, and any run of spaces or hyphens between its words counts as one hyphen. Seeds that only sound or look alike, such as "mossyturnip" and "mossy turnip", have different dice.
 - A friend's game is only in their link, so open that again to go on racing it.
 - In high contrast, the worm, the dice, the misses taken and the race's bars keep their own colors, and the rest takes the theme's.
-- If the saved games can't be read, or just this seed's, the page says so, and play goes on. The notice goes at the next save.
+- If the saved games can't be read, or just this seed's, the page says so, and play goes on. A save that has no list of entries is one that can't be read. The notice goes at the next save.
 
 ### Pasted links
 

@@ -47,6 +47,16 @@ pub fn Entry.is_under_way(self) -> Bool {
 pub data Journal { entries: List<Entry> = [] }
 pub Journal is Json
 
+// Every release has saved the list, even when it's empty, so a text without one has been damaged.
+data Listing { entries: List<Entry> }
+Listing is Json
+
+pub fn Journal.read(saved: Str) -> Journal? {
+  journal = try json.try_decode<Journal>(saved)
+  if journal.entries.is_empty() and json.try_decode<Listing>(saved) is none { return none }
+  journal
+}
+
 // A best game gives way only to one that scores more.
 spec fn keeps_the_best(was: Journal, now: Journal, seed: Seed) -> Bool {
   keeps_score = if was.entry_for(seed)?.best is some(score) {

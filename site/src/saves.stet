@@ -1,6 +1,5 @@
 // Keeps the journal in the browser, and the same in every tab.
 import browser
-import json
 import storage
 import ./journal { Journal, names_seed }
 import ./seed { Seed }
@@ -8,7 +7,7 @@ import ./seed { Seed }
 const journal_key = "wriggle-journal"
 const spare_key = "wriggle-spare"
 
-live slot = storage.slot(journal_key, Journal {})
+live slot = storage.slot(journal_key, Journal {}, from_text: Journal.read)
 
 // A slot whose save has failed stops following other tabs. Until a save succeeds, this follows
 // them in its place. `shown` is `saved` with this tab's unsaved changes.
@@ -24,7 +23,7 @@ pub live has_unsaved = @backlog is some(it) and it.shown != it.saved
 fn catch_up() {
   if edit @backlog is some(backlog) {
     text = Storage.get(:local, journal_key)
-    found = if text is some(saved) { json.try_decode<Journal>(saved) } else { Journal {} }
+    found = if text is some(saved) { Journal.read(saved) } else { Journal {} }
     backlog.is_unreadable = found is none
     now = found else return
     backlog.shown = backlog.shown.merged(backlog.saved, now)
@@ -92,7 +91,7 @@ fn put_back_spare() -> Int? {
 
   text = await Files.read_text(file)
   serial = Files.name(file).to_int() else 0
-  if serial > stored_serial() and json.try_decode<Journal>(text else "") is some(spare) {
+  if serial > stored_serial() and Journal.read(text else "") is some(spare) {
     change(it => it = it.merged(Journal {}, spare))
   }
 
