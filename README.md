@@ -171,6 +171,7 @@ The page opens on today's worm, and **New game** gives a random one, or any seed
 - The verdict on who won, and that two tabs keep up with each other.
 - That a held key makes one move, and that a turn, a roll that's gone over and the list of games fit on a phone, where a game that follows a result begins with its whole turn in view.
 - That high contrast marks the right misses and dead squares, and hides no button. test/forced_colors.mjs looks at the pixels, in Chromium's emulation of it.
+- That a scroll bar cuts off no dialog, in test/scroll_bars.mjs.
 - That lines are twisty, that the dice fall in every way, that a seed keeps both from one release to the next, and that the bird plays well.
 
 ## The code

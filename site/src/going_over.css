@@ -21,9 +21,9 @@
 .choices { display: flex; flex-wrap: wrap; justify-content: space-between; gap: 0.4rem 0.2rem; margin-top: auto; }
 .choices .alert { width: 100%; }
 
-/* On a small screen it takes the whole window. */
+/* On a small screen it takes the whole window, though not the scroll bar, as 100vw would. */
 @media (max-width: 46rem), (max-height: 28rem) {
-  .going-over.going-over { width: 100vw; height: 100dvh; max-height: none; margin: 0; padding: 0.3rem 0.5rem 0.5rem; border: none; border-radius: 0; }
+  .going-over.going-over { width: 100%; height: 100dvh; max-height: none; margin: 0; padding: 0.3rem 0.5rem 0.5rem; border: none; border-radius: 0; }
   .going-over > :global(.stack) { --gap: 0.2rem; min-height: 100%; }
   .going-over :global(h2) { font-size: 1.1rem; }
   .spread { flex: 1; gap: 0.5rem; grid-template-columns: minmax(0, calc(100dvh - 3.5rem)) minmax(21rem, 1fr); }
