@@ -46,3 +46,9 @@ test "a double click on the last miss doesn't sweep the result away" {
   tab.double_click("Take the miss")
   expect tab.is_visible("That's three misses")
 }
+
+test "a result of one point says so" {
+  tab = open_tab("/?seed=s43")
+  play_moves(tab, [:write(66, 0)])
+  expect tab.texts(css(".total")) == ["1 point"]
+}
