@@ -52,3 +52,22 @@ test "a result of one point says so" {
   play_moves(tab, [:write(66, 0)])
   expect tab.texts(css(".total")) == ["1 point"]
 }
+
+test "no screen about a game of one move has a 1 before a plural" {
+  presses: List<Text> = each(
+    [],
+    ["Go over it"],
+    ["Challenge a friend"],
+    ["My games", "View the best game on s43"],
+    ["My games", "Remove s43"],
+  )
+  tab = open_tab("/?seed=s43&friend=66a")
+  play_moves(tab, [:write(66, 0)])
+  for label in presses { tab.click(label) }
+
+  for text in tab.texts(css("p")) {
+    for noun in ["points", "squares", "misses", "rolls", "numbers", "bridges"] {
+      expect not " {text}".contains(" 1 {noun}")
+    }
+  }
+}
