@@ -18,7 +18,9 @@ pub view Ending(on.go_over) {
         "No squares left to fill"
       }
     </h2>
-    <p class="total"><b>{@score.total()}</b> " points"</p>
+    <p class="total">
+      <b>{@score.total()}</b> if @score.total() == 1 { " point" } else { " points" }
+    </p>
     <p class="sum">"{@score.numbers} for numbers + {@score.bridges} for bridges"</p>
     if session.latest_try.kind is some(kind) { <p class="kind">"This was a {kind.label}."</p> }
     <div>
