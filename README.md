@@ -18,10 +18,6 @@ The page opens on today's worm, and **New game** gives a random one, or any seed
 
 **Go over it**, on the result or on a best game, steps through that game roll by roll, with the bird's advice. **Play on from here** begins a replay at the roll that's showing.
 
-## Open questions for the owner
-
-- **After a seed is removed, is its next game a first try?** Here it's a replay, since you've seen its dice, and the page must never call a replay a first try. So the browser keeps a removed seed's name, though none of its moves or scores. The other choice is to forget the name too, and then anyone could learn the dice, remove the seed and send a "first try".
-
 ## The rules
 
 - Numbers rise strictly along the line, so none is written twice.
@@ -89,7 +85,7 @@ The page opens on today's worm, and **New game** gives a random one, or any seed
 - If another tab has changed the seed's games since the question was asked, nothing is removed, and the page asks again about what's there now.
 - **My games** stays open, with the other rows in their order. If a page of the list empties, you see the page before it. The focus moves to the next row's **Remove**, or the last's.
 - A page that's on that seed stays there, with a blank worm and roll 1 waiting. A friend stays in the race.
-- Opening a removed seed doesn't list it, and writing a number on it does. That game is a replay, and the best score counts only the games finished since.
+- Opening a removed seed doesn't list it, and writing a number on it does. That game is a replay, since you've seen its dice, and the best score counts only the games finished since. For that, the browser keeps a removed seed's name, though none of its moves or scores.
 - In another tab, the seed's best game closes if it's open. A game that's being gone over stays until you leave it, and playing on from it lists the seed again, with no best score.
 
 ## What's proved
