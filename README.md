@@ -143,6 +143,7 @@ The page opens on today's worm, and **New game** gives a random one, or any seed
 - They don't show that a move gets saved. That each move and each **Same dice again** is saved, and that the browser keeps it, is only tested.
 - They're about the saves as one tab has them, so a game can still be lost in these ways:
   - A browser has no lock, so two tabs that save within a few milliseconds can lose one save.
+  - What the page has warned is unsaved goes if the tab is reloaded or closed, or if another tab saves that seed.
   - A browser that refuses the spare copy, which is in IndexedDB, can lose a minute of saves if it's killed, and the page doesn't warn of that. So can a tab that still runs a release from before the spare.
   - If the saves can't be read, the next move starts them afresh, and earlier games and best scores are no longer listed. If just one seed's game can't be read, the next move on that seed replaces it.
   - A tab that still runs a release from before best games were kept drops the marks and the earlier best games when it saves.
@@ -172,7 +173,7 @@ The page opens on today's worm, and **New game** gives a random one, or any seed
 
 ## The code
 
-It's all in site/src, with each file's tests and styles beside it. The two long proofs, of the wasted squares and that a game reads back, are in site/src/proofs.
+It's all in site/src, with each file's tests and styles beside it. The two long proofs, of the wasted squares and that a game reads back, are in site/src/proofs. The scripts in test/ drive Chromium themselves, for what a page test can't do.
 
 | Part | Files |
 |-|-|

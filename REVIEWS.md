@@ -1,5 +1,7 @@
 # Reviews
 
+Bugs 3, 4 and 8 are still open. The rest have been mended, as has the save with `"entries"` misspelled.
+
 ## 2027-01-08, at c77deff
 
 Five bugs, of which the last three are small. None is in the game's own rules.

@@ -22,7 +22,7 @@ const config = site.Config { base: "./" }
 claim before session.remove(_) { dialog.confirm returned true }
 claim never uses Journal.remove except [session.remove]
 
-// Nothing is saved by a way that would lose a change without a warning.
+// Every change goes through the function that notices a failed save, and keeps the spare.
 claim never uses Storage.set except [saves.change, saves.keep_spare]
 
 view Page() {
