@@ -1,6 +1,6 @@
 import test_tabs { BrowserTab, css, open_tab }
 import ./paper { drawn_moves, drawn_seed }
-import ./playing { click_square, is_in_view, open_saved, play_moves, remove_seed, save_of }
+import ./page_steps { click_square, is_in_view, open_saved, play_moves, remove_seed, save_of }
 
 with test_tabs
 

@@ -1,5 +1,5 @@
 import test_tabs { BrowserTab, css, open_tab }
-import ./playing {
+import ./page_steps {
   click_square, go_to_roll, inked, is_in_view, open_saved, past_worm, play_moves, said,
   send_to_friend,
 }

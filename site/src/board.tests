@@ -1,5 +1,5 @@
 import test_tabs { css, open_tab }
-import ./playing { play_moves }
+import ./page_steps { play_moves }
 import ./samples { short_game }
 
 with test_tabs

@@ -1,7 +1,7 @@
 // A browser that's killed loses its latest texts, and keeps its files. test/crash.mjs kills a real
 // one.
 import test_tabs { BrowserTab, css, open_blank_tab, open_tab, wait }
-import ./playing {
+import ./page_steps {
   go_to_roll, inked, my_games, open_saved, play_moves, play_seed, remove_seed, save_of,
 }
 import ./samples { game_a }

@@ -5,7 +5,7 @@ import ./dice { Number, Roll }
 import ./game { Game, Move }
 import ./line { Line, Step }
 import ./paper { Paper, Style, crossings, drawn_moves, drawn_seed, paper_after, spelled_by, steps }
-import ./playing {
+import ./page_steps {
   click_square, dice_shown, go_to_roll, open_saved, said, save_of, show_worm, steps_marked,
 }
 import ./seed { Seed }

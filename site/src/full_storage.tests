@@ -2,7 +2,7 @@ import random { Rng }
 import test_tabs { BrowserTab, css, open_tab, role }
 import ./game { Move }
 import ./paper { drawn_moves, drawn_seed, paper_after }
-import ./playing { inked, my_games, open_saved, play_moves, play_seed, remove_seed, save_of }
+import ./page_steps { inked, my_games, open_saved, play_moves, play_seed, remove_seed, save_of }
 import ./samples { game_a, game_b }
 
 with test_tabs

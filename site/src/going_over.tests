@@ -1,5 +1,5 @@
 import test_tabs { BrowserTab, css, open_tab }
-import ./playing {
+import ./page_steps {
   dice_shown, go_to_roll, is_in_view, marked_in_review, open_saved, past_worm, play_moves, said,
   save_of, show_worm,
 }

@@ -1,7 +1,7 @@
 import json
 import test_tabs { css, open_tab, role }
 import ./journal { Entry, Journal }
-import ./playing { inked, is_in_view, open_saved, play_moves }
+import ./page_steps { inked, is_in_view, open_saved, play_moves }
 import ./samples { short_game }
 
 with test_tabs

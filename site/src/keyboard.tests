@@ -1,7 +1,7 @@
 import random
 import test_tabs { BrowserTab, css, open_tab, wait }
 import ./paper { paper_after }
-import ./playing { click_square, inked, open_saved, play_moves, save_of, steps_marked }
+import ./page_steps { click_square, inked, open_saved, play_moves, save_of, steps_marked }
 import ./samples { fern, short_game }
 
 with test_tabs

@@ -1,5 +1,5 @@
 import test_tabs { css, open_tab, role, wait }
-import ./playing { click_square, dice_shown, inked, play_moves, play_seed }
+import ./page_steps { click_square, dice_shown, inked, play_moves, play_seed }
 import ./samples { short_game }
 
 with test_tabs

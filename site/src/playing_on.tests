@@ -1,6 +1,6 @@
 import test_tabs { BrowserTab, css, open_tab, role }
 import ./game { Move }
-import ./playing {
+import ./page_steps {
   dice_shown, go_to_roll, inked, is_in_view, past_worm, play_moves, save_of, show_worm,
 }
 import ./samples { friends_moves, game_b, game_d }

@@ -2,7 +2,7 @@ import json
 import test_tabs { BrowserTab, css, open_tab, wait }
 import ./game { Move }
 import ./journal { Entry, Journal }
-import ./playing {
+import ./page_steps {
   click_square, dice_shown, go_to_roll, inked, is_in_view, open_saved, past_worm, play_moves,
   save_of,
 }

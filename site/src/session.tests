@@ -1,7 +1,7 @@
 import json
 import test_tabs { css, open_blank_tab, open_tab, role, wait }
 import ./journal { Entry, Journal }
-import ./playing { click_square, inked, open_saved, play_moves, save_of }
+import ./page_steps { click_square, inked, open_saved, play_moves, save_of }
 import ./samples { short_game }
 
 with test_tabs

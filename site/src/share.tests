@@ -1,5 +1,5 @@
 import test_tabs { css, open_tab, role }
-import ./playing { inked, open_saved, play_moves, save_of, send_to_friend }
+import ./page_steps { inked, open_saved, play_moves, save_of, send_to_friend }
 import ./samples { game_a, game_b, short_game }
 
 with test_tabs

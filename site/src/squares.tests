@@ -1,5 +1,5 @@
 import test_tabs { css, open_tab }
-import ./playing { click_square, inked, play_moves, steps_marked }
+import ./page_steps { click_square, inked, play_moves, steps_marked }
 import ./samples { short_game }
 
 with test_tabs

@@ -1,5 +1,5 @@
 import test_tabs { css, open_tab }
-import ./playing { inked, play_moves }
+import ./page_steps { inked, play_moves }
 import ./samples { short_game }
 
 with test_tabs

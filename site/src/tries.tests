@@ -1,5 +1,5 @@
 import test_tabs { BrowserTab, css, open_tab }
-import ./playing { open_saved, play_moves, save_of }
+import ./page_steps { open_saved, play_moves, save_of }
 import ./samples { game_a, game_b }
 
 with test_tabs
