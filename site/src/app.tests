@@ -1,6 +1,8 @@
 import test_tabs { BrowserTab, css, open_tab }
 import ./paper { drawn_moves, drawn_seed }
-import ./page_steps { click_square, is_in_view, open_saved, play_moves, remove_seed, save_of }
+import ./page_steps {
+  Screen, click_square, is_in_view, open_saved, phone, play_moves, remove_seed, resize_to, save_of,
+}
 
 with test_tabs
 
@@ -29,40 +31,42 @@ test "the first screen has the rules in brief, and a button gives the rest" {
 
 test "on a phone, the board and the whole turn fit without scrolling" {
   tab = open_tab("/?seed=fern")
-  tab.resize(375, 667)
+  resize_to(tab, phone)
   expect not tab.overflows_horizontally(css("html"))
   button = tab.bounding_box("Write")
-  expect button.y + button.height <= 667.0
+  expect button.y + button.height <= F64(phone.height)
 }
 
 test "on a phone, the score and the misses are in view during play" {
   tab = open_tab("/?seed=fern")
-  tab.resize(375, 667)
+  resize_to(tab, phone)
   play_moves(tab, [:write(53, 18), :write(64, 22), :write(14, 1), :write(66, 24)])
   expect tab.texts(css("#score")) == ["9"]
-  for box in tab.bounding_boxes(css("#score, .misses")) { expect box.y + box.height <= 667.0 }
+  for box in tab.bounding_boxes(css("#score, .misses")) {
+    expect box.y + box.height <= F64(phone.height)
+  }
 }
 
-fn expect_turn_in_view(tab: BrowserTab, width: Int, height: Int) {
+fn expect_turn_in_view(tab: BrowserTab, screen: Screen) {
   for part in ["header", ".board", ".dice", ".offers", ".go", "#score", ".misses"] {
-    expect is_in_view(tab, part, width, height)
+    expect is_in_view(tab, part, screen)
   }
 }
 
 test "on a phone, all that a turn needs stays in view through a drawn game" {
   set_time_limit(120s)
-  (width, height) = each((375, 667), (360, 740), (414, 736))
-  seed = drawn_seed(width)
+  screen = each(phone, Screen { width: 360, height: 740 }, Screen { width: 414, height: 736 })
+  seed = drawn_seed(screen.width)
   tab = open_tab("/?seed={seed.name}")
-  tab.resize(width, height)
-  for move in drawn_moves(seed, :careless, width) {
+  resize_to(tab, screen)
+  for move in drawn_moves(seed, :careless, screen.width) {
     if move is :write(number, step) {
       click_square(tab, step)
-      expect_turn_in_view(tab, width, height)
+      expect_turn_in_view(tab, screen)
       tab.click(css(".offer", text: "{number}"))
     }
 
-    expect_turn_in_view(tab, width, height)
+    expect_turn_in_view(tab, screen)
     tab.click(css(".go"))
   }
 }
@@ -70,9 +74,9 @@ test "on a phone, all that a turn needs stays in view through a drawn game" {
 // Opens B's result on a phone, and scrolls down to its last buttons.
 fn scroll_to_end_of_result() -> BrowserTab {
   tab = open_saved("fern", save_of("fern", "54a66y61b65c"))
-  tab.resize(375, 667)
+  resize_to(tab, phone)
   tab.scroll_by(css(".total"), 0.0, 400.0)
-  expect is_in_view(tab, ".ending .pair", 375, 667) and not is_in_view(tab, ".board", 375, 667)
+  expect is_in_view(tab, ".ending .pair", phone) and not is_in_view(tab, ".board", phone)
   tab
 }
 
@@ -80,7 +84,7 @@ test "on a phone, Same dice again begins with the whole worm and the roll in vie
   set_time_limit(120s)
   tab = scroll_to_end_of_result()
   tab.click("Same dice again")
-  expect_turn_in_view(tab, 375, 667)
+  expect_turn_in_view(tab, phone)
 }
 
 type Beginning = other_worm | playing_on | other_tab_restarts | other_tab_removes
@@ -97,23 +101,23 @@ test "on a phone, however else a game takes the result's place, its turn is in v
   }
 
   expect tab.is_visible("Roll 1")
-  expect_turn_in_view(tab, 375, 667)
+  expect_turn_in_view(tab, phone)
 }
 
 test "on a phone, the notice of an unreadable save is in view with the turn" {
   tab = open_saved("fern", each("not json", save_of("fern", "11a")))
-  tab.resize(375, 667)
-  expect is_in_view(tab, ".alert", 375, 667)
-  expect_turn_in_view(tab, 375, 667)
+  resize_to(tab, phone)
+  expect is_in_view(tab, ".alert", phone)
+  expect_turn_in_view(tab, phone)
 }
 
 test "on a phone, the notice of an unsaved game is in view with the turn" {
   tab = open_tab("/?seed=fern")
-  tab.resize(375, 667)
+  resize_to(tab, phone)
   tab.set_storage_full(true)
   play_moves(tab, [:write(54, 0)])
-  expect is_in_view(tab, ".alert", 375, 667)
-  expect_turn_in_view(tab, 375, 667)
+  expect is_in_view(tab, ".alert", phone)
+  expect_turn_in_view(tab, phone)
 }
 
 test "nothing that's done at random breaks the page" {

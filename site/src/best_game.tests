@@ -1,7 +1,7 @@
 import test_tabs { BrowserTab, css, open_tab }
 import ./page_steps {
-  click_square, go_to_roll, inked, is_in_view, open_saved, past_worm, play_moves, said,
-  send_to_friend,
+  click_square, go_to_roll, inked, is_in_view, open_saved, past_worm, phone, play_moves, resize_to,
+  said, saved_text, send_to_friend, set_saved_text,
 }
 import ./samples { friends_moves, game_a, game_b, game_c }
 
@@ -32,7 +32,7 @@ test "the best game can be seen and sent during a later try, which it leaves alo
   expect tab.is_visible("This was a first try.")
   tab.click("Same dice again")
   play_moves(tab, game_a[..1])
-  saved = tab.stored(:local, "wriggle-journal")
+  saved = saved_text(tab)
   view_best(tab)
   expect best_shown(tab)
     == "4 points on fern 54 61 65 66 This was a first try, and the link says so."
@@ -40,7 +40,7 @@ test "the best game can be seen and sent during a later try, which it leaves alo
   expect friends_lane(send_to_friend(tab)) == ["first try", "0 of 4"]
   close_both(tab)
   expect tab.is_visible("Roll 2") and inked(tab) == "54"
-  expect tab.stored(:local, "wriggle-journal") == saved
+  expect saved_text(tab) == saved
 }
 
 test "the result shares the game just finished, and My games the earlier of the two best" {
@@ -93,7 +93,7 @@ test "a tab that missed a better game doesn't lose it by finishing a worse one" 
   play_moves(other, game_b)
   other.click("Same dice again")
   play_moves(other, game_a[..1])
-  tab.store(:local, "wriggle-journal", other.stored(:local, "wriggle-journal"), is_heard: false)
+  set_saved_text(tab, saved_text(other), is_heard: false)
   play_moves(tab, game_a[1..])
   expect tab.texts(css(".total, .ending .kind")) == ["2 points", "This was a replay."]
   view_best(tab)
@@ -102,10 +102,10 @@ test "a tab that missed a better game doesn't lose it by finishing a worse one" 
 
 test "on a phone, another seed's best game is all in view, and its link is to that seed" {
   tab = open_saved("newt", `{"entries":[{"seed":"fern","moves":"54a66b","kind":"first","best":2}]}`)
-  tab.resize(375, 667)
+  resize_to(tab, phone)
   view_best(tab)
-  expect is_in_view(tab, ".best-score, dialog .board, dialog .kind, dialog .primary", 375, 667)
-  expect is_in_view(tab, "dialog .stack > button", 375, 667) and tab.is_visible("Go over it")
+  expect is_in_view(tab, ".best-score, dialog .board, dialog .kind, dialog .primary", phone)
+  expect is_in_view(tab, "dialog .stack > button", phone) and tab.is_visible("Go over it")
   expect tab.value("Link").ends_with("/?seed=fern&friend=54a66b&try=first")
   expect tab.address() == "/?seed=newt"
 }
@@ -116,7 +116,7 @@ test "the best game is gone over with the page's friend, and no key reaches the 
   tab.click("Same dice again")
   play_moves(tab, [:write(43, 0), :write(46, 24)])
   click_square(tab, 5)
-  saved = tab.stored(:local, "wriggle-journal")
+  saved = saved_text(tab)
   view_best(tab)
   tab.click("Go over it")
   for key in ["m", "right", "down", "right"] { tab.press(key) }
@@ -124,7 +124,7 @@ test "the best game is gone over with the page's friend, and no key reaches the 
   expect past_worm(tab) == "54 61 66" and said(tab, "friend").starts_with("Friend wrote 14 ")
   tab.press("escape")
   expect past_worm(tab) == "" and best_shown(tab).starts_with("4 points on fern")
-  expect tab.count(css("#square-5.picked")) == 1 and tab.stored(:local, "wriggle-journal") == saved
+  expect tab.count(css("#square-5.picked")) == 1 and saved_text(tab) == saved
 }
 
 test "it stays on its game when another tab plays a better one" {

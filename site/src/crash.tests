@@ -2,7 +2,8 @@
 // one.
 import test_tabs { BrowserTab, css, open_blank_tab, open_tab, wait }
 import ./page_steps {
-  go_to_roll, inked, my_games, open_saved, play_moves, play_seed, remove_seed, save_of,
+  go_to_roll, inked, my_games, open_saved, play_moves, play_seed, remove_seed, save_of, saved_text,
+  set_saved_text,
 }
 import ./samples { game_a }
 
@@ -49,7 +50,7 @@ fn Deed.carry_out(self, tab: BrowserTab) {
 }
 
 fn games_in(tab: BrowserTab) -> (Text, List<Text>, Text?) {
-  (inked(tab), my_games(tab), tab.stored(:local, "wriggle-journal"))
+  (inked(tab), my_games(tab), saved_text(tab))
 }
 
 test "whatever was last done, and however much a crash takes, the games come back as they were" {
@@ -91,7 +92,7 @@ test "if there's no room to put a game back, the page says so, and a later one s
 
 test "putting games back leaves a seed that an older release has saved since the crash" {
   tab = crash_after_a()
-  tab.store(:local, "wriggle-journal", save_of("owner", "13b"))
+  set_saved_text(tab, save_of("owner", "13b"))
   tab.visit("/?seed=fern")
   expect my_games(tab) == ["owner unfinished", "fern 2"]
 }
@@ -99,7 +100,7 @@ test "putting games back leaves a seed that an older release has saved since the
 test "with no crash, nothing is put back over what an older release has saved" {
   tab = open_tab("/?seed=fern")
   play_moves(tab, game_a[..1])
-  tab.store(:local, "wriggle-journal", save_of("fern", "54a66b"))
+  set_saved_text(tab, save_of("fern", "54a66b"))
   tab.reload()
   expect inked(tab) == "54 66"
 }
@@ -139,6 +140,6 @@ test "a save from before there was a spare has its games, marks and removals" {
   play_moves(tab, [:write(13, 1)])
   tab.reload()
   expect my_games(tab) == ["owner unfinished", "fern 4"]
-  expect tab.stored(:local, "wriggle-journal")
+  expect saved_text(tab)
     == `{"entries":[{"seed":"owner","moves":"13b","kind":"replay"},` + fern + `]}`
 }

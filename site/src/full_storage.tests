@@ -2,7 +2,9 @@ import random { Rng }
 import test_tabs { BrowserTab, css, open_tab, role }
 import ./game { Move }
 import ./paper { drawn_moves, drawn_seed, paper_after }
-import ./page_steps { inked, my_games, open_saved, play_moves, play_seed, remove_seed, save_of }
+import ./page_steps {
+  inked, my_games, open_saved, play_moves, play_seed, remove_seed, save_of, set_saved_text,
+}
 import ./samples { game_a, game_b }
 
 with test_tabs
@@ -55,7 +57,7 @@ test "a tab whose save has failed erases nothing that it hasn't heard of" {
   (seed, worm, listed) = each(("newt", "54 66", 2), ("fern", "", 1))
   tab = open_tab("/?seed=fern")
   play_while_full(tab, game_b[..1])
-  tab.store(:local, "wriggle-journal", save_of(seed, ""), is_heard: false)
+  set_saved_text(tab, save_of(seed, ""), is_heard: false)
   play_moves(tab, game_b[1..2])
   expect inked(tab) == worm
   tab.reload()

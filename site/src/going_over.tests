@@ -1,7 +1,7 @@
 import test_tabs { BrowserTab, css, open_tab }
 import ./page_steps {
-  dice_shown, go_to_roll, is_in_view, marked_in_review, open_saved, past_worm, play_moves, said,
-  save_of, show_worm,
+  dice_shown, go_to_roll, is_in_view, marked_in_review, open_saved, past_worm, phone, play_moves,
+  resize_to, said, save_of, saved_text, set_saved_text, show_worm,
 }
 import ./samples { friends_moves, game_b, game_d }
 
@@ -88,7 +88,7 @@ test "the advice says when it's my own move, and a screen reader gets it with ev
 test "a miss and a finished game are shown as such, and nothing is saved" {
   tab = open_tab("/?seed=fern")
   play_moves(tab, game_d)
-  saved = tab.stored(:local, "wriggle-journal")
+  saved = saved_text(tab)
   tab.click("Go over it")
   go_to_roll(tab, 8)
   expect said(tab, "you") == "You missed, for no points and no waste. Score 7, 1 miss."
@@ -102,7 +102,7 @@ test "a miss and a finished game are shown as such, and nothing is saved" {
   expect past_worm(tab) == "13 14 16 31 32 34 42 64 66"
   go_to_roll(tab, 20)
   tab.click("Close")
-  expect tab.stored(:local, "wriggle-journal") == saved and tab.count(css("dialog")) == 0
+  expect saved_text(tab) == saved and tab.count(css("dialog")) == 0
 }
 
 test "a friend's game is gone over too, and their worm stays chosen" {
@@ -127,14 +127,14 @@ fn expect_roll_in_view(tab: BrowserTab) {
     expect tab.count(css(".going-over {part}")) > 0
   }
 
-  expect is_in_view(tab, ".going-over :is(.board, .dice, .you, .tip, .stepper button)", 375, 667)
+  expect is_in_view(tab, ".going-over :is(.board, .dice, .you, .tip, .stepper button)", phone)
   expect not tab.overflows_horizontally(css("dialog"))
 }
 
 test "on a phone, by keys alone, all that a roll needs is in view, and the arrows stop at the ends" {
   set_time_limit(120s)
   tab = open_tab("/?seed=fern&friend={friends_moves}&try=first")
-  tab.resize(375, 667)
+  resize_to(tab, phone)
   play_moves(tab, game_d)
   for key in ["tab", "tab", "enter", "left"] { tab.press(key) }
 
@@ -153,7 +153,7 @@ test "on a phone, by keys alone, all that a roll needs is in view, and the arrow
 test "after a press on the worm, the arrows still step, and no key reaches the game behind" {
   set_time_limit(120s)
   tab = go_over_d()
-  tab.store(:local, "wriggle-journal", save_of("fern", "43a46y"))
+  set_saved_text(tab, save_of("fern", "43a46y"))
   board = tab.bounding_box(css("dialog .board"))
   tab.point_at(css("dialog .board"), board.width / 2.0, board.height / 2.0)
   tab.pointer_down()
@@ -161,7 +161,7 @@ test "after a press on the worm, the arrows still step, and no key reaches the g
   for key in ["m", "right", "alt+right"] { tab.press(key) }
 
   expect heading(tab) == "Roll 2 of 20"
-  expect tab.stored(:local, "wriggle-journal") == save_of("fern", "43a46y")
+  expect saved_text(tab) == save_of("fern", "43a46y")
 }
 
 test "an unfinished game can't be gone over" {
@@ -176,11 +176,11 @@ test "it stays on its game when another tab begins the next, and its keys don't 
   other = open_tab("/?seed=fern")
   other.click("Same dice again")
   play_moves(other, [:write(43, 0), :write(46, 24)])
-  saved = tab.stored(:local, "wriggle-journal")
+  saved = saved_text(tab)
   for key in ["right", "m", "down", "right"] { tab.press(key) }
 
   expect past_worm(tab) == "16 34 64"
   tab.press("escape")
   expect tab.is_visible("Take the miss") and tab.count(css("dialog, .picked")) == 0
-  expect tab.stored(:local, "wriggle-journal") == saved
+  expect saved_text(tab) == saved
 }

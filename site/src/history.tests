@@ -1,7 +1,7 @@
 import json
 import test_tabs { css, open_tab, role }
 import ./journal { Entry, Journal }
-import ./page_steps { inked, is_in_view, open_saved, play_moves }
+import ./page_steps { inked, is_in_view, open_saved, phone, play_moves, resize_to }
 import ./samples { short_game }
 
 with test_tabs
@@ -28,7 +28,7 @@ test "games are listed newest first, and each one's link goes back to it" {
 test "on a phone, long seeds leave the scores in view" {
   set_time_limit(120s)
   tab = open_tab("/?seed=fern")
-  tab.resize(375, 667)
+  resize_to(tab, phone)
   play_moves(tab, [:write(54, 0), :write(66, 1)])
   for seed in [
     "the-long-and-winding-worm-that-lives-under-our-compost-heap",
@@ -41,7 +41,7 @@ test "on a phone, long seeds leave the scores in view" {
 
   tab.click("My games")
   expect tab.texts(css("tbody tr > :nth-child(2)")) == ["unfinished", "unfinished", "2"]
-  expect is_in_view(tab, "tbody tr > *", 375, 667)
+  expect is_in_view(tab, "tbody tr > *", phone)
 }
 
 test "no seed makes the page or its list of games scroll sideways" {
@@ -51,8 +51,8 @@ test "no seed makes the page or its list of games scroll sideways" {
   tab = open_saved(seed.percent_encode(), json.encode(Journal { entries }))
   tab.click("My games")
   expect tab.is_visible("View the best game on fern")
-  for width in [320, 375, 1280] {
-    tab.resize(width, 667)
+  for width in [320, phone.width, 1280] {
+    tab.resize(width, phone.height)
     expect not tab.overflows_horizontally(css("html, dialog, div:has(> table)"))
   }
 }
@@ -61,8 +61,8 @@ test "at any width, a row's buttons are whole, inside their cell" {
   set_time_limit(120s)
   tab = open_saved("newt", `{"entries":[{"seed":"fern","moves":"54a66b","best":2}]}`)
   tab.click("My games")
-  for width in [320, 375, 480, 481, 1280] {
-    tab.resize(width, 667)
+  for width in [320, phone.width, 480, 481, 1280] {
+    tab.resize(width, phone.height)
     cell = tab.bounding_box(css("tbody tr > :last-child"))
     boxes = tab.bounding_boxes(css("tbody button"))
     expect boxes.size == 2 and boxes.all(box => cell.x <= box.x <= cell.x + cell.width - box.width)

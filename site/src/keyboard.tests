@@ -1,7 +1,9 @@
 import random
 import test_tabs { BrowserTab, css, open_tab, wait }
 import ./paper { paper_after }
-import ./page_steps { click_square, inked, open_saved, play_moves, save_of, steps_marked }
+import ./page_steps {
+  click_square, inked, open_saved, play_moves, save_of, saved_text, steps_marked,
+}
 import ./samples { fern, short_game }
 
 with test_tabs
@@ -106,7 +108,7 @@ test "a key that's held makes just the moves that a short press would, wherever 
     if focus == ".go" { click_square(tab, 24) }
     tab.focus(css(focus))
     if is_held { hold(tab, key) } else { tab.press(key) }
-    tab.stored(:local, "wriggle-journal")
+    saved_text(tab)
   })
 
   expect saves[1] == saves[0]

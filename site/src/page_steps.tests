@@ -5,10 +5,20 @@ import ./game { Move }
 import ./journal { Entry, Journal }
 import ./line { Step, all_steps }
 
+// The key is spelled here, and not imported, so that the tests fail if the page ever changes it.
+const journal_key = "wriggle-journal"
+
+pub fn saved_text(tab: BrowserTab) -> Text? { tab.stored(:local, journal_key) }
+
+// Saves as another tab would. A tab that's frozen in the background doesn't hear of that.
+pub fn set_saved_text(tab: BrowserTab, text: Str?, is_heard: Bool = true) {
+  tab.store(:local, journal_key, text, is_heard: is_heard)
+}
+
 // Opens a seed in a browser that already has this text as its saved games.
 pub fn open_saved(seed: Str, saved: Str, browser: Str = "tab") -> BrowserTab {
   tab = open_blank_tab(browser: browser)
-  tab.store(:local, "wriggle-journal", saved)
+  set_saved_text(tab, saved)
   tab.visit("/?seed={seed}")
   tab
 }
@@ -62,13 +72,6 @@ pub fn steps_marked(tab: BrowserTab, class: Str, id_prefix: Str = "square") -> L
   all_steps().filter(step => tab.count(css("#{id_prefix}-{step}.{class}")) == 1)
 }
 
-// Whether all that match the selector lie wholly inside a window of this size.
-pub fn is_in_view(tab: BrowserTab, selector: Str, width: Int, height: Int) -> Bool {
-  tab.bounding_boxes(css(selector)).all(box => {
-    0.0 <= box.x <= F64(width) - box.width and 0.0 <= box.y <= F64(height) - box.height
-  })
-}
-
 // Copies the link that a dialog has, and opens it in another browser.
 pub fn send_to_friend(tab: BrowserTab) -> BrowserTab {
   tab.click("Copy the link")
@@ -97,4 +100,18 @@ pub fn past_worm(tab: BrowserTab) -> Text { tab.texts(css(".going-over .inked"))
 
 pub fn marked_in_review(tab: BrowserTab, class: Str) -> List<Step> {
   steps_marked(tab, class, id_prefix: "past-square")
+}
+
+pub data Screen { width: Int, height: Int }
+
+pub const phone = Screen { width: 375, height: 667 }
+
+pub fn resize_to(tab: BrowserTab, screen: Screen) { tab.resize(screen.width, screen.height) }
+
+// Whether all that match the selector lie wholly on this screen.
+pub fn is_in_view(tab: BrowserTab, selector: Str, screen: Screen) -> Bool {
+  tab.bounding_boxes(css(selector)).all(box => {
+    0.0 <= box.x <= F64(screen.width) - box.width
+      and 0.0 <= box.y <= F64(screen.height) - box.height
+  })
 }

@@ -1,7 +1,8 @@
 import test_tabs { BrowserTab, css, open_tab, role }
 import ./game { Move }
 import ./page_steps {
-  dice_shown, go_to_roll, inked, is_in_view, past_worm, play_moves, save_of, show_worm,
+  dice_shown, go_to_roll, inked, is_in_view, past_worm, phone, play_moves, resize_to, save_of,
+  saved_text, set_saved_text, show_worm,
 }
 import ./samples { friends_moves, game_b, game_d }
 
@@ -26,12 +27,12 @@ fn play_on_from(tab: BrowserTab, roll: Int) {
 
 // The button only says that it's disabled, so this presses it too.
 fn expect_refusal_at(tab: BrowserTab, roll: Int) {
-  saved = tab.stored(:local, "wriggle-journal")
+  saved = saved_text(tab)
   go_to_roll(tab, roll)
   expect tab.is_disabled("Play on from here")
   tab.focus("Play on from here")
   tab.press("enter")
-  expect tab.is_visible("Going over it") and tab.stored(:local, "wriggle-journal") == saved
+  expect tab.is_visible("Going over it") and saved_text(tab) == saved
 }
 
 fn view_best(tab: BrowserTab) {
@@ -153,24 +154,24 @@ test "once one tab has played on, another still shows the old game, and can't" {
 test "a tab that hasn't heard of an unfinished game is refused too, and then says why" {
   tab = go_over(game_b)
   newer = save_of("fern", "35l")
-  tab.store(:local, "wriggle-journal", newer, is_heard: false)
+  set_saved_text(tab, newer, is_heard: false)
   play_on_from(tab, 2)
   expect tab.is_visible(finish_first) and past_worm(tab) == "54 66"
-  expect tab.stored(:local, "wriggle-journal") == newer
+  expect saved_text(tab) == newer
 }
 
 test "on a phone, the reason for a refusal is in view, and so is the turn after playing on" {
   set_time_limit(120s)
   tab = open_tab("/?seed=fern&friend={friends_moves}&try=first")
-  tab.resize(375, 667)
+  resize_to(tab, phone)
   play_moves(tab, game_b)
   tab.click("Go over it")
-  saved = tab.stored(:local, "wriggle-journal")
-  tab.store(:local, "wriggle-journal", save_of("fern", "35l"))
+  saved = saved_text(tab)
+  set_saved_text(tab, save_of("fern", "35l"))
   go_to_roll(tab, 2)
   expect tab.is_visible(finish_first)
-  expect is_in_view(tab, "dialog :is(.board, .said, .alert, button)", 375, 667)
-  tab.store(:local, "wriggle-journal", saved)
+  expect is_in_view(tab, "dialog :is(.board, .said, .alert, button)", phone)
+  set_saved_text(tab, saved)
   play_on_from(tab, 3)
-  expect inked(tab) == "54 66" and is_in_view(tab, "header, .board, .tray, #score", 375, 667)
+  expect inked(tab) == "54 66" and is_in_view(tab, "header, .board, .tray, #score", phone)
 }

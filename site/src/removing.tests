@@ -3,8 +3,8 @@ import test_tabs { BrowserTab, css, open_tab, wait }
 import ./game { Move }
 import ./journal { Entry, Journal }
 import ./page_steps {
-  click_square, dice_shown, go_to_roll, inked, is_in_view, open_saved, past_worm, play_moves,
-  save_of,
+  click_square, dice_shown, go_to_roll, inked, is_in_view, open_saved, past_worm, phone, play_moves,
+  resize_to, save_of, saved_text, set_saved_text,
 }
 import ./samples { friends_moves, game_a, game_b }
 import ./seed { Seed }
@@ -12,8 +12,6 @@ import ./seed { Seed }
 with test_tabs
 
 const nothing_listed = "Once you write a number, your game will be kept here."
-
-fn saved(tab: BrowserTab) -> Text? { tab.stored(:local, "wriggle-journal") }
 
 fn listed(tab: BrowserTab) -> List<Text> { tab.texts(css("tbody a")) }
 
@@ -40,13 +38,13 @@ fn list_two_seeds() -> BrowserTab {
 
 test "Remove asks first, and Cancel or Escape changes nothing" {
   tab = list_two_seeds()
-  before = saved(tab)
+  before = saved_text(tab)
   for is_by_key in [false, true] {
     tab.click("Remove fern")
     expect question(tab).starts_with("Remove fern? Your best score of 4 on this seed will go")
-    expect saved(tab) == before
+    expect saved_text(tab) == before
     if is_by_key { tab.press("escape") } else { answer(tab, "Cancel") }
-    expect question(tab) == "" and listed(tab) == ["owner", "fern"] and saved(tab) == before
+    expect question(tab) == "" and listed(tab) == ["owner", "fern"] and saved_text(tab) == before
   }
 }
 
@@ -199,7 +197,7 @@ test "a tab that hasn't heard of the removal doesn't bring the seed back, from a
   other = open_saved("fern", save_of("fern", "54a"), browser: "other")
   other.click("My games")
   remove(other, "fern")
-  tab.store(:local, "wriggle-journal", saved(other), is_heard: false)
+  set_saved_text(tab, saved_text(other), is_heard: false)
   play_moves(tab, [move])
   tab.click("My games")
   expect inked(tab) == worm and listed(tab).join(" ") == if seed == "fern" { "" } else { "owner" }
@@ -210,9 +208,9 @@ test "if another tab has played the seed since the question, it's asked again" {
   tab.click("My games")
   tab.click("Remove fern")
   newer = `{"entries":[{"seed":"fern","moves":"54a66b","best":2}]}`
-  tab.store(:local, "wriggle-journal", newer, is_heard: each(true, false))
+  set_saved_text(tab, newer, is_heard: each(true, false))
   answer(tab, "Remove")
-  expect saved(tab) == newer
+  expect saved_text(tab) == newer
   expect question(tab).starts_with(
     "Remove fern? Another tab has just played this seed. Your best score of 2 on this seed will go"
   )
@@ -290,7 +288,7 @@ test "on a phone, a long seed's buttons and question are in view, and keys alone
   set_time_limit(120s)
   long = "abcdefghijklmnopqrstuvwxyzabcdefghijklmn"
   tab = open_tab("/?seed=fern")
-  tab.resize(375, 667)
+  resize_to(tab, phone)
   play_moves(tab, game_b)
   tab.visit("/?seed={long}")
   tab.click(css(".offer:first-child"))
@@ -298,11 +296,11 @@ test "on a phone, a long seed's buttons and question are in view, and keys alone
   tab_to(tab, "My games")
   tab.press("enter")
   expect tab.texts(css("tbody button")) == ["Remove", "View", "Remove"]
-  expect is_in_view(tab, "tbody button", 375, 667)
+  expect is_in_view(tab, "tbody button", phone)
   expect not tab.overflows_horizontally(css("html, dialog, div:has(> table)"))
   tab_to(tab, "Remove {long}")
   tab.press("enter")
-  expect question(tab).starts_with("Remove {long}?") and is_in_view(tab, ".confirm *", 375, 667)
+  expect question(tab).starts_with("Remove {long}?") and is_in_view(tab, ".confirm *", phone)
   expect not tab.overflows_horizontally(css(".confirm, .confirm h2"))
   tab.press("escape")
   expect tab.is_focused("Remove {long}")
@@ -335,25 +333,25 @@ test "once the last row has gone, no key reaches the game, and Escape closes the
 test "a key that's held on Remove doesn't answer the question" {
   key = each("enter", "space")
   tab = list_seeds_up_to(2)
-  before = saved(tab)
+  before = saved_text(tab)
   tab.focus("Remove s1")
   tab.key_down(key)
   for _ in 0..10 { tab.key_repeat(key) }
 
   tab.key_up(key)
-  expect question(tab).starts_with("Remove s1?") and saved(tab) == before
+  expect question(tab).starts_with("Remove s1?") and saved_text(tab) == before
 }
 
 test "nor does a double press, where the question's Remove appears under the pointer" {
   set_time_limit(120s)
   tab = list_seeds_up_to(6)
-  tab.resize(375, 667)
-  before = saved(tab)
+  resize_to(tab, phone)
+  before = saved_text(tab)
   var was_under = false
   for number in 1..=6 {
     pressed = tab.bounding_box("Remove s{number}")
     tab.double_click("Remove s{number}")
-    expect question(tab).starts_with("Remove s{number}?") and saved(tab) == before
+    expect question(tab).starts_with("Remove s{number}?") and saved_text(tab) == before
     under = tab.bounding_box(css(".confirm .danger"))
     if under.y < pressed.y + pressed.height / 2.0 < under.y + under.height { was_under = true }
     tab.press("escape")

@@ -1,7 +1,9 @@
 import json
 import test_tabs { css, open_blank_tab, open_tab, role, wait }
 import ./journal { Entry, Journal }
-import ./page_steps { click_square, inked, open_saved, play_moves, save_of }
+import ./page_steps {
+  click_square, inked, open_saved, play_moves, save_of, saved_text, set_saved_text,
+}
 import ./samples { short_game }
 
 with test_tabs
@@ -56,9 +58,9 @@ test "trying again in a tab that's out of date shows the newer try, and doesn't 
   tab = open_tab("/?seed=fern")
   play_moves(tab, short_game)
   newer = json.encode(Journal { entries: [Entry { seed: "fern", moves, best: 10 }] })
-  tab.store(:local, "wriggle-journal", newer, is_heard: false)
+  set_saved_text(tab, newer, is_heard: false)
   tab.click("Same dice again")
-  expect inked(tab) == numbers and tab.stored(:local, "wriggle-journal") == newer
+  expect inked(tab) == numbers and saved_text(tab) == newer
 }
 
 test "with no seed, it's the player's own date that's played, and midnight doesn't interrupt" {
@@ -74,7 +76,7 @@ test "with no seed, it's the player's own date that's played, and midnight doesn
 
 test "a journal that can't be read leaves a game that can be played" {
   tab = open_tab("/?seed=fern")
-  tab.store(:local, "wriggle-journal", "not json")
+  set_saved_text(tab, "not json")
   tab.reload()
   play_moves(tab, short_game[..1])
   expect inked(tab) == "54"
@@ -112,12 +114,12 @@ test "wherever a save is cut short, or spoiled outside its seed's name, the page
     }
 
     for text in damaged {
-      tab.store(:local, "wriggle-journal", text)
+      set_saved_text(tab, text)
       expect tab.has_text(css(".garden"), "couldn't be read") and tab.is_visible("Roll 1")
     }
   }
 
-  tab.store(:local, "wriggle-journal", saved)
+  set_saved_text(tab, saved)
   expect inked(tab) == "54 61 64" and tab.count(css(".alert")) == 0
 }
 
@@ -129,7 +131,7 @@ test "JSON that has no list of entries can't be read, and an empty list can" {
 
 test "a tab that was open when the save was spoiled still has its games, and saves them again" {
   tab = open_saved("fern", save_of("fern", "54a"))
-  tab.store(:local, "wriggle-journal", "not json")
+  set_saved_text(tab, "not json")
   tab.click("My games")
   expect tab.count(css("dialog .alert")) == 1 and tab.texts(css("tbody a")) == ["fern"]
   tab.click("Close")

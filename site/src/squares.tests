@@ -1,5 +1,5 @@
 import test_tabs { css, open_tab }
-import ./page_steps { click_square, inked, play_moves, steps_marked }
+import ./page_steps { click_square, inked, phone, play_moves, resize_to, steps_marked }
 import ./samples { short_game }
 
 with test_tabs
@@ -82,7 +82,7 @@ test "a bridge lights up under the pencil, and goes out if the pencil moves" {
 
 test "a square that takes just one number says so, inside its own outline" {
   tab = open_tab("/?seed=fern")
-  tab.resize(375, 667)
+  resize_to(tab, phone)
   play_moves(tab, [:write(53, 18), :write(64, 22), :write(14, 1), :write(66, 24)])
   expect tab.texts(css("#square-23")) == ["only 65"]
   expect not tab.overflows_horizontally(css(".spot"))

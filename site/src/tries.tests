@@ -1,5 +1,5 @@
 import test_tabs { BrowserTab, css, open_tab }
-import ./page_steps { open_saved, play_moves, save_of }
+import ./page_steps { open_saved, play_moves, save_of, saved_text, set_saved_text }
 import ./samples { game_a, game_b }
 
 with test_tabs
@@ -35,7 +35,7 @@ test "a tab that missed the whole of the first try plays a replay" {
   other = open_tab("/?seed=fern", browser: "other")
   play_moves(other, game_b)
   other.click("Same dice again")
-  tab.store(:local, "wriggle-journal", other.stored(:local, "wriggle-journal"), is_heard: false)
+  set_saved_text(tab, saved_text(other), is_heard: false)
   play_moves(tab, game_a)
   expect said_of_try(tab) == "This was a replay."
 }
@@ -62,7 +62,7 @@ test "once an unreadable save is saved over, only a seed that it didn't name has
 
 test "a tab that missed a game, and the damage to its save, doesn't call the next a first try" {
   tab = open_tab("/?seed=fern")
-  tab.store(:local, "wriggle-journal", save_of("fern", "54a66b").replace("]", ""), is_heard: false)
+  set_saved_text(tab, save_of("fern", "54a66b").replace("]", ""), is_heard: false)
   play_moves(tab, game_a)
   expect tab.is_visible("No squares left to fill") and said_of_try(tab) == ""
 }
