@@ -1,26 +1,11 @@
 import test_tabs { BrowserTab, css, open_tab }
 import ./page_steps {
-  click_square, go_to_roll, inked, is_in_view, open_saved, past_worm, phone, play_moves, resize_to,
-  said, saved_text, send_to_friend, set_saved_text,
+  best_shown, click_square, close_best, go_to_roll, inked, is_in_view, open_saved, past_worm, phone,
+  play_moves, resize_to, said, saved_text, seed_field, send_to_friend, set_saved_text, view_best,
 }
 import ./samples { friends_moves, game_a, game_b, game_c }
 
 with test_tabs
-
-fn view_best(tab: BrowserTab) {
-  tab.click("My games")
-  tab.click("View the best game on fern")
-}
-
-// Its score, the numbers on its worm, and what's said of the try.
-fn best_shown(tab: BrowserTab) -> Text {
-  tab.texts(css(".best-score, dialog .inked, dialog .kind")).join(" ")
-}
-
-fn close_both(tab: BrowserTab) {
-  tab.press("escape")
-  tab.press("escape")
-}
 
 fn friends_lane(tab: BrowserTab) -> List<Text> { tab.texts(css(".friend .kind, .friend .points")) }
 
@@ -33,12 +18,12 @@ test "the best game can be seen and sent during a later try, which it leaves alo
   tab.click("Same dice again")
   play_moves(tab, game_a[..1])
   saved = saved_text(tab)
-  view_best(tab)
+  view_best(tab, "fern")
   expect best_shown(tab)
     == "4 points on fern 54 61 65 66 This was a first try, and the link says so."
   expect tab.count(css("#square-0")) == 1
   expect friends_lane(send_to_friend(tab)) == ["first try", "0 of 4"]
-  close_both(tab)
+  close_best(tab)
   expect tab.is_visible("Roll 2") and inked(tab) == "54"
   expect saved_text(tab) == saved
 }
@@ -57,11 +42,11 @@ test "the result shares the game just finished, and My games the earlier of the 
   friend = send_to_friend(tab)
   expect friends_lane(friend) == ["replay", "0 of 2"]
   tab.click("Close")
-  view_best(tab)
+  view_best(tab, "fern")
   expect best_shown(tab) == "4 points on fern 54 61 65 66 This was a replay, and the link says so."
   expect tab.texts(css("#best-square-24")) == ["66"]
   friend.click("New game")
-  friend.type("Or a seed of your own, or a friend's", "Beat {tab.value("Link")}, if you can!")
+  friend.type(seed_field, "Beat {tab.value("Link")}, if you can!")
   friend.click("Play this seed")
   expect friends_lane(friend) == ["replay", "0 of 4"]
 }
@@ -74,14 +59,14 @@ test "an old best score has no worm to offer until a game equals it" {
   tab.click("Close")
   tab.click("Same dice again")
   play_moves(tab, game_c)
-  view_best(tab)
+  view_best(tab, "fern")
   expect best_shown(tab) == "4 points on fern 54 61 63 64 This was a replay, and the link says so."
 }
 
 test "an old save's best game says neither, and outlasts another try" {
   tab = open_saved("fern", `{"entries":[{"seed":"fern","moves":"54a66b","best":2}]}`)
   if each(false, true) { tab.click("Same dice again") }
-  view_best(tab)
+  view_best(tab, "fern")
   expect best_shown(tab) == "2 points on fern 54 66"
   expect tab.value("Link").ends_with("/?seed=fern&friend=54a66b")
 }
@@ -96,14 +81,14 @@ test "a tab that missed a better game doesn't lose it by finishing a worse one" 
   set_saved_text(tab, saved_text(other), is_heard: false)
   play_moves(tab, game_a[1..])
   expect tab.texts(css(".total, .ending .kind")) == ["2 points", "This was a replay."]
-  view_best(tab)
+  view_best(tab, "fern")
   expect best_shown(tab).starts_with("4 points on fern 54 61 65 66 This was a first try")
 }
 
 test "on a phone, another seed's best game is all in view, and its link is to that seed" {
   tab = open_saved("newt", `{"entries":[{"seed":"fern","moves":"54a66b","kind":"first","best":2}]}`)
   resize_to(tab, phone)
-  view_best(tab)
+  view_best(tab, "fern")
   expect is_in_view(tab, ".best-score, dialog .board, dialog .kind, dialog .primary", phone)
   expect is_in_view(tab, "dialog .stack > button", phone) and tab.is_visible("Go over it")
   expect tab.value("Link").ends_with("/?seed=fern&friend=54a66b&try=first")
@@ -117,7 +102,7 @@ test "the best game is gone over with the page's friend, and no key reaches the 
   play_moves(tab, [:write(43, 0), :write(46, 24)])
   click_square(tab, 5)
   saved = saved_text(tab)
-  view_best(tab)
+  view_best(tab, "fern")
   tab.click("Go over it")
   for key in ["m", "right", "down", "right"] { tab.press(key) }
 
@@ -129,7 +114,7 @@ test "the best game is gone over with the page's friend, and no key reaches the 
 
 test "it stays on its game when another tab plays a better one" {
   tab = open_saved("newt", `{"entries":[{"seed":"fern","moves":"54a66b","best":2}]}`)
-  view_best(tab)
+  view_best(tab, "fern")
   tab.click("Go over it")
   other = open_tab("/?seed=fern")
   other.click("Same dice again")

@@ -2,8 +2,8 @@
 // one.
 import test_tabs { BrowserTab, css, open_blank_tab, open_tab, wait }
 import ./page_steps {
-  go_to_roll, inked, my_games, open_saved, play_moves, play_seed, remove_seed, save_of, saved_text,
-  set_saved_text,
+  inked, my_games, open_saved, play_moves, play_on_from, play_seed, remove_seed, save_of,
+  saved_text, set_saved_text, view_best,
 }
 import ./samples { game_a }
 
@@ -36,8 +36,7 @@ fn Deed.carry_out(self, tab: BrowserTab) {
     :finish | :finish_again => play_moves(tab, game_a[1..])
     :play_on => {
       tab.click("Go over it")
-      go_to_roll(tab, 2)
-      tab.click("Play on from here")
+      play_on_from(tab, 2)
     }
     :restart => tab.click("Same dice again")
     :write_elsewhere => {
@@ -133,8 +132,7 @@ test "a save from before there was a spare has its games, marks and removals" {
   tab = open_saved("fern", `{"entries":[` + removed + "," + fern + `]}`)
   expect tab.count(css(".alert")) == 0 and tab.texts(css("#square-0")) == ["54"]
   expect my_games(tab) == ["fern 4"]
-  tab.click("My games")
-  tab.click("View the best game on fern")
+  view_best(tab, "fern")
   expect tab.value("Link").ends_with("/?seed=fern&friend=54a66y61b65c&try=first")
   tab.visit("/?seed=owner")
   play_moves(tab, [:write(13, 1)])

@@ -6,7 +6,7 @@ import ./game { Game, Move }
 import ./line { Line, Step }
 import ./paper { Paper, Style, crossings, drawn_moves, drawn_seed, paper_after, spelled_by, steps }
 import ./page_steps {
-  click_square, dice_shown, go_to_roll, open_saved, said, save_of, show_worm, steps_marked,
+  click_square, dice_shown, open_saved, play_on_from, said, save_of, show_worm, steps_marked,
 }
 import ./seed { Seed }
 import ./transcript
@@ -64,8 +64,7 @@ test "going over a game agrees with paper at every roll, and playing on takes up
   }
 
   turn = (luck + 1) * (moves.size - 1) / 6
-  go_to_roll(tab, turn + 1)
-  tab.click("Play on from here")
+  play_on_from(tab, turn + 1)
   expect tab.is_visible("Roll {turn + 1}")
   expect_board(tab, paper_after(moves[..turn]), seed.line())
   expect_tray(tab, paper_after(moves[..turn]), seed.roll(turn))

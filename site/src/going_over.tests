@@ -1,30 +1,16 @@
 import test_tabs { BrowserTab, css, open_tab }
 import ./page_steps {
-  dice_shown, go_to_roll, is_in_view, marked_in_review, open_saved, past_worm, phone, play_moves,
-  resize_to, said, save_of, saved_text, set_saved_text, show_worm,
+  dice_shown, go_to_roll, is_in_view, marked_in_review, open_saved, past_worm, phone,
+  play_and_go_over, play_moves, resize_to, said, save_of, saved_text, set_saved_text, show_worm,
 }
-import ./samples { friends_moves, game_b, game_d }
+import ./samples { friends_link, game_b, game_d }
 
 with test_tabs
-
-fn go_over_d() -> BrowserTab {
-  tab = open_tab("/?seed=fern")
-  play_moves(tab, game_d)
-  tab.click("Go over it")
-  tab
-}
-
-fn go_over_b_with_friend() -> BrowserTab {
-  tab = open_tab("/?seed=fern&friend={friends_moves}&try=first")
-  play_moves(tab, game_b)
-  tab.click("Go over it")
-  tab
-}
 
 fn heading(tab: BrowserTab) -> Text { tab.texts(css(".stepper h3")).join("") }
 
 test "it opens on roll 1, and shows each roll's moves and the worm as it then stood" {
-  tab = go_over_d()
+  tab = play_and_go_over(game_d)
   expect tab.texts(css(".wasteful")) == ["2", "3", "4", "6", "9", "10"]
   expect tab.name_of(css(".wasteful", text: "2")) == "Roll 2, wasted 6 squares"
   expect heading(tab) == "Roll 1 of 20" and dice_shown(tab, "dialog") == [4, 3, 5]
@@ -49,7 +35,7 @@ test "it opens on roll 1, and shows each roll's moves and the worm as it then st
 }
 
 test "the advice is for my worm, and is marked on it alone" {
-  tab = go_over_d()
+  tab = play_and_go_over(game_d)
   expect said(tab, "tip")
     == "Advice: the bird would write 35 in square 12, which scores 1 point and wastes no squares."
 
@@ -68,7 +54,7 @@ test "the advice is for my worm, and is marked on it alone" {
 }
 
 test "the advice says when it's my own move, and a screen reader gets it with every move" {
-  tab = go_over_b_with_friend()
+  tab = play_and_go_over(game_b, address: friends_link)
   tab.click("Next roll")
   expect said(tab, "tip").starts_with("Advice: your own move, 66 in square 25, ")
   expect marked_in_review(tab, "advised") == [24] and marked_in_review(tab, "played") == [24]
@@ -106,7 +92,7 @@ test "a miss and a finished game are shown as such, and nothing is saved" {
 }
 
 test "a friend's game is gone over too, and their worm stays chosen" {
-  tab = go_over_b_with_friend()
+  tab = play_and_go_over(game_b, address: friends_link)
   show_worm(tab, "Friend")
   tab.press("right")
   tab.press("right")
@@ -133,7 +119,7 @@ fn expect_roll_in_view(tab: BrowserTab) {
 
 test "on a phone, by keys alone, all that a roll needs is in view, and the arrows stop at the ends" {
   set_time_limit(120s)
-  tab = open_tab("/?seed=fern&friend={friends_moves}&try=first")
+  tab = open_tab(friends_link)
   resize_to(tab, phone)
   play_moves(tab, game_d)
   for key in ["tab", "tab", "enter", "left"] { tab.press(key) }
@@ -152,7 +138,7 @@ test "on a phone, by keys alone, all that a roll needs is in view, and the arrow
 // The squares are disabled buttons, which can't take the focus.
 test "after a press on the worm, the arrows still step, and no key reaches the game behind" {
   set_time_limit(120s)
-  tab = go_over_d()
+  tab = play_and_go_over(game_d)
   set_saved_text(tab, save_of("fern", "43a46y"))
   board = tab.bounding_box(css("dialog .board"))
   tab.point_at(css("dialog .board"), board.width / 2.0, board.height / 2.0)
@@ -172,7 +158,7 @@ test "an unfinished game can't be gone over" {
 }
 
 test "it stays on its game when another tab begins the next, and its keys don't reach that" {
-  tab = go_over_d()
+  tab = play_and_go_over(game_d)
   other = open_tab("/?seed=fern")
   other.click("Same dice again")
   play_moves(other, [:write(43, 0), :write(46, 24)])

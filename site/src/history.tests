@@ -1,7 +1,9 @@
 import json
 import test_tabs { css, open_tab, role }
 import ./journal { Entry, Journal }
-import ./page_steps { inked, is_in_view, open_saved, phone, play_moves, resize_to }
+import ./page_steps {
+  inked, is_in_view, open_saved, phone, play_moves, resize_to, write_any_number,
+}
 import ./samples { short_game }
 
 with test_tabs
@@ -16,8 +18,7 @@ test "games are listed newest first, and each one's link goes back to it" {
   tab = open_tab("/?seed=fern")
   play_moves(tab, short_game)
   tab.visit("/?seed=newt")
-  tab.click(css(".offer:first-child"))
-  tab.double_click(css("#square-5"))
+  write_any_number(tab)
   tab.click("My games")
   expect tab.texts(css("tbody td, tbody th"))
     == ["newt", "unfinished", "Remove", "fern", "10", "View Remove"]
@@ -35,8 +36,7 @@ test "on a phone, long seeds leave the scores in view" {
     "donaudampfschifffahrtsgesellschaftskapitaenswitwe",
   ] {
     tab.visit("/?seed={seed}")
-    tab.click(css(".offer:first-child"))
-    tab.double_click(css("#square-5"))
+    write_any_number(tab)
   }
 
   tab.click("My games")

@@ -2,7 +2,7 @@ import random
 import test_tabs { BrowserTab, css, open_tab, wait }
 import ./paper { paper_after }
 import ./page_steps {
-  click_square, inked, open_saved, play_moves, save_of, saved_text, steps_marked,
+  click_square, inked, open_saved, play_moves, save_of, saved_text, steps_marked, view_best,
 }
 import ./samples { fern, short_game }
 
@@ -124,8 +124,8 @@ test "an Escape that's held on from going over a game doesn't rub out the pencil
   best = `"best":2,"earlier_best":{"moves":"54a66b"}`
   tab = open_saved("fern", `{"entries":[{"seed":"fern","moves":"",` + best + `}]}`)
   click_square(tab, 5)
-  for label in ["My games", "View the best game on fern", "Go over it"] { tab.click(label) }
-
+  view_best(tab, "fern")
+  tab.click("Go over it")
   hold(tab, "escape")
   expect not tab.is_visible("Going over it") and steps_marked(tab, "picked") == [5]
 }

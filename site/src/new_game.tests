@@ -1,17 +1,15 @@
 import test_tabs { css, open_tab, role, wait }
-import ./page_steps { click_square, dice_shown, inked, play_moves, play_seed }
+import ./page_steps { click_square, dice_shown, inked, play_moves, play_seed, seed_field }
 import ./samples { short_game }
 
 with test_tabs
 
-const field = "Or a seed of your own, or a friend's"
-
 test "a seed that's typed in is played, however it's capitalized" {
   tab = open_tab("/")
   tab.click("New game")
-  tab.type(field, " - ")
+  tab.type(seed_field, " - ")
   expect tab.is_disabled("Play this seed")
-  tab.type(field, " FERN ")
+  tab.type(seed_field, " FERN ")
   tab.click("Play this seed")
   expect tab.address() == "/?seed=fern" and tab.count(css("dialog")) == 0
   expect tab.texts(css(".offer")) == ["34", "35", "43", "45", "53", "54"]
@@ -46,7 +44,7 @@ test "the result has a button for another worm" {
 test "a friend's whole link can be pasted in place of the seed" {
   tab = open_tab("/")
   tab.click("New game")
-  tab.type(field, "https://example.com/wriggle/?seed=fern&friend=53a66b ")
+  tab.type(seed_field, "https://example.com/wriggle/?seed=fern&friend=53a66b ")
   tab.click("Play this seed")
   expect tab.texts(css(".seed b")) == ["fern"] and tab.texts(css(".friend .points")) == ["0 of 2"]
 }
@@ -54,7 +52,7 @@ test "a friend's whole link can be pasted in place of the seed" {
 test "a friend's whole message can be pasted too" {
   tab = open_tab("/")
   tab.click("New game")
-  tab.type(field, "Can you beat me? https://example.com/?seed=fern&friend=53a66b Good luck!")
+  tab.type(seed_field, "Can you beat me? https://example.com/?seed=fern&friend=53a66b Good luck!")
   tab.click("Play this seed")
   expect tab.texts(css(".seed b")) == ["fern"] and tab.texts(css(".friend .points")) == ["0 of 2"]
 }
@@ -63,7 +61,7 @@ test "a friend's whole message can be pasted too" {
 test "a link that has no seed isn't played as if it were one" {
   tab = open_tab("/")
   tab.click("New game")
-  tab.type(field, "https://example.com/wriggle/")
+  tab.type(seed_field, "https://example.com/wriggle/")
   expect tab.is_disabled("Play this seed")
   expect tab.is_visible("That link has no seed in it. Try opening it instead.")
 }
@@ -72,7 +70,7 @@ test "a pasted link says which try it has" {
   (mark, label) = each(("first", "first try"), ("replay", "replay"))
   tab = open_tab("/")
   tab.click("New game")
-  tab.type(field, "Beat https://example.com/?seed=fern&friend=53a66b&try={mark}. Good luck!")
+  tab.type(seed_field, "Beat https://example.com/?seed=fern&friend=53a66b&try={mark}. Good luck!")
   tab.click("Play this seed")
   expect tab.texts(css(".friend .kind, .friend .points")) == [label, "0 of 2"]
 }
@@ -88,7 +86,7 @@ test "a link that runs into the rest of its message is refused, with a word on w
   )
   tab = open_tab("/?seed=owner")
   tab.click("New game")
-  tab.paste(field, message)
+  tab.paste(seed_field, message)
   tab.press("enter")
   expect tab.address() == "/?seed=owner" and tab.is_disabled("Play this seed")
   expect tab.texts(role(:alert))

@@ -1,9 +1,11 @@
-// Steps that the page tests share.
+// Steps that the page tests share. The games that they play are in samples.tests.
 import json
 import test_tabs { BrowserTab, css, open_blank_tab, open_tab }
 import ./game { Move }
 import ./journal { Entry, Journal }
 import ./line { Step, all_steps }
+
+// What the browser has saved
 
 // The key is spelled here, and not imported, so that the tests fail if the page ever changes it.
 const journal_key = "wriggle-journal"
@@ -28,6 +30,8 @@ pub fn save_of(seed: Str, moves: Str) -> Text {
   json.encode(Journal { entries: [Entry { seed, moves }] })
 }
 
+// Playing
+
 pub fn click_square(tab: BrowserTab, step: Step) { tab.click(css("#square-{step}")) }
 
 pub fn play_moves(tab: BrowserTab, moves: [Move]) {
@@ -43,33 +47,38 @@ pub fn play_moves(tab: BrowserTab, moves: [Move]) {
   }
 }
 
-// Goes to a seed without loading the page again.
-pub fn play_seed(tab: BrowserTab, seed: Str) {
-  tab.click("New game")
-  tab.paste("Or a seed of your own, or a friend's", seed)
-  tab.click("Play this seed")
+// Makes a first move on any seed.
+pub fn write_any_number(tab: BrowserTab) {
+  tab.click(css(".offer:first-child"))
+  tab.double_click(css("#square-5"))
 }
 
 // The numbers that are written on the board, from tail to head.
 pub fn inked(tab: BrowserTab) -> Text { tab.texts(css(".inked")).join(" ") }
 
-// Each row of My games, as its seed and its best score.
-pub fn my_games(tab: BrowserTab) -> List<Text> {
-  tab.click("My games")
-  cells = tab.texts(css("tbody tr > :not(:last-child)"))
-  tab.click("Close")
-  cells.chunks(2).map(row => row.join(" "))
-}
-
-pub fn remove_seed(tab: BrowserTab, seed: Str) {
-  tab.click("My games")
-  tab.click("Remove {seed}")
-  tab.click(css(".confirm button", text: "Remove"))
-  tab.click("Close")
-}
-
 pub fn steps_marked(tab: BrowserTab, class: Str, id_prefix: Str = "square") -> List<Step> {
   all_steps().filter(step => tab.count(css("#{id_prefix}-{step}.{class}")) == 1)
+}
+
+pub fn dice_shown(tab: BrowserTab, within: Str) -> List<Int> {
+  List.filled_by(3, at => {
+    label = tab.name_of(css("{within} .die:nth-child({at + 1})"))
+    label.strip_prefix("A die showing ")?.to_int() else panic("a die says its face")
+  })
+}
+
+// What the result says of the try, which may be nothing.
+pub fn said_of_try(tab: BrowserTab) -> Text { tab.texts(css(".ending .kind")).join(" ") }
+
+// Seeds and links
+
+pub const seed_field = "Or a seed of your own, or a friend's"
+
+// Goes to a seed without loading the page again.
+pub fn play_seed(tab: BrowserTab, seed: Str) {
+  tab.click("New game")
+  tab.paste(seed_field, seed)
+  tab.click("Play this seed")
 }
 
 // Copies the link that a dialog has, and opens it in another browser.
@@ -82,15 +91,70 @@ pub fn send_to_friend(tab: BrowserTab) -> BrowserTab {
   open_tab("/?{query else ""}", browser: "friend")
 }
 
-pub fn dice_shown(tab: BrowserTab, within: Str) -> List<Int> {
-  List.filled_by(3, at => {
-    label = tab.name_of(css("{within} .die:nth-child({at + 1})"))
-    label.strip_prefix("A die showing ")?.to_int() else panic("a die says its face")
-  })
+// My games, while it's open
+
+// Each row, as its seed and its best score.
+pub fn rows_shown(tab: BrowserTab) -> List<Text> {
+  tab.texts(css("tbody a, tbody tr > :nth-child(2)")).chunks(2).map(row => row.join(" "))
 }
 
-// These are for a game that's being gone over.
+pub fn answer(tab: BrowserTab, label: Str) { tab.click(css(".confirm button", text: label)) }
+
+pub fn question(tab: BrowserTab) -> Text { tab.texts(css(".confirm :is(h2, p)")).join(" ") }
+
+pub fn remove_row(tab: BrowserTab, seed: Str) {
+  tab.click("Remove {seed}")
+  answer(tab, "Remove")
+}
+
+// My games, from the game and back again
+
+pub fn my_games(tab: BrowserTab) -> List<Text> {
+  tab.click("My games")
+  rows = rows_shown(tab)
+  tab.click("Close")
+  rows
+}
+
+pub fn remove_seed(tab: BrowserTab, seed: Str) {
+  tab.click("My games")
+  remove_row(tab, seed)
+  tab.click("Close")
+}
+
+// A best game
+
+pub fn view_best(tab: BrowserTab, seed: Str) {
+  tab.click("My games")
+  tab.click("View the best game on {seed}")
+}
+
+// Its score, the numbers on its worm, and what's said of the try.
+pub fn best_shown(tab: BrowserTab) -> Text {
+  tab.texts(css(".best-score, dialog .inked, dialog .kind")).join(" ")
+}
+
+// Closes the list behind it too.
+pub fn close_best(tab: BrowserTab) {
+  tab.press("escape")
+  tab.press("escape")
+}
+
+// Going over a game
+
+pub fn play_and_go_over(moves: [Move], address: Str = "/?seed=fern") -> BrowserTab {
+  tab = open_tab(address)
+  play_moves(tab, moves)
+  tab.click("Go over it")
+  tab
+}
+
 pub fn go_to_roll(tab: BrowserTab, roll: Int) { tab.click(css(".rolls button", text: "{roll}")) }
+
+pub fn play_on_from(tab: BrowserTab, roll: Int) {
+  go_to_roll(tab, roll)
+  tab.click("Play on from here")
+}
 
 pub fn show_worm(tab: BrowserTab, label: Str) { tab.click(css(".whose button", text: label)) }
 
@@ -101,6 +165,8 @@ pub fn past_worm(tab: BrowserTab) -> Text { tab.texts(css(".going-over .inked"))
 pub fn marked_in_review(tab: BrowserTab, class: Str) -> List<Step> {
   steps_marked(tab, class, id_prefix: "past-square")
 }
+
+// Screens
 
 pub data Screen { width: Int, height: Int }
 

@@ -1,10 +1,11 @@
 import test_tabs { BrowserTab, css, open_tab, role }
 import ./game { Move }
 import ./page_steps {
-  dice_shown, go_to_roll, inked, is_in_view, past_worm, phone, play_moves, resize_to, save_of,
-  saved_text, set_saved_text, show_worm,
+  close_best, dice_shown, go_to_roll, inked, is_in_view, past_worm, phone, play_and_go_over,
+  play_moves, play_on_from, resize_to, save_of, saved_text, seed_field, set_saved_text, show_worm,
+  view_best,
 }
-import ./samples { friends_moves, game_b, game_d }
+import ./samples { friends_link, game_b, game_d }
 
 with test_tabs
 
@@ -12,18 +13,6 @@ const owners_link =
   "/?seed=owner&friend=13b15d34k32j23g21ez46p22fz61t65y52s24h26i14c42n11a35l62v41m45oz"
 
 const finish_first = "You have an unfinished game on this seed. To play on, finish that game first."
-
-fn go_over(moves: [Move], address: Str = "/?seed=fern") -> BrowserTab {
-  tab = open_tab(address)
-  play_moves(tab, moves)
-  tab.click("Go over it")
-  tab
-}
-
-fn play_on_from(tab: BrowserTab, roll: Int) {
-  go_to_roll(tab, roll)
-  tab.click("Play on from here")
-}
 
 // The button only says that it's disabled, so this presses it too.
 fn expect_refusal_at(tab: BrowserTab, roll: Int) {
@@ -35,20 +24,14 @@ fn expect_refusal_at(tab: BrowserTab, roll: Int) {
   expect tab.is_visible("Going over it") and saved_text(tab) == saved
 }
 
-fn view_best(tab: BrowserTab) {
-  tab.click("My games")
-  tab.click("View the best game on fern")
-}
-
 fn expect_best(tab: BrowserTab, score: Str, link_end: Str) {
-  view_best(tab)
+  view_best(tab, "fern")
   expect tab.texts(css(".best-score b")) == [score] and tab.value("Link").ends_with(link_end)
-  tab.press("escape")
-  tab.press("escape")
+  close_best(tab)
 }
 
 test "the new game has my moves, whoever's worm is showing, and the friend stays in the race" {
-  tab = go_over(game_b, address: "/?seed=fern&friend={friends_moves}&try=first")
+  tab = play_and_go_over(game_b, address: friends_link)
   show_worm(tab, "Friend")
   play_on_from(tab, 3)
   expect inked(tab) == "54 66" and dice_shown(tab, ".tray") == [1, 6, 4]
@@ -58,7 +41,7 @@ test "the new game has my moves, whoever's worm is showing, and the friend stays
 
 test "it has my misses, is saved at once as a replay, and leaves the best game on a tie" {
   set_time_limit(120s)
-  tab = go_over(game_d)
+  tab = play_and_go_over(game_d)
   play_on_from(tab, 9)
   if each(false, true) { tab.reload() }
   expect inked(tab) == "13 16 31 34 42 64 66" and tab.count(css(".miss.taken")) == 1
@@ -72,7 +55,7 @@ test "it has my misses, is saved at once as a replay, and leaves the best game o
 }
 
 test "it can become the best game, be shared and be gone over" {
-  tab = go_over(game_b)
+  tab = play_and_go_over(game_b)
   play_on_from(tab, 3)
   play_moves(tab, [:write(64, 19), :write(56, 18), :miss, :miss, :miss])
   expect tab.texts(css(".total, .ending .kind")) == ["9 points", "This was a replay."]
@@ -85,7 +68,7 @@ test "it can become the best game, be shared and be gone over" {
 
 test "it's offered from the first roll to my last, and not after" {
   (roll, worm) = each((1, ""), (12, "13 14 16 31 32 34 42 64 66"))
-  tab = go_over(game_d)
+  tab = play_and_go_over(game_d)
   expect_refusal_at(tab, 13)
   expect not tab.is_visible(finish_first)
   play_on_from(tab, roll)
@@ -101,7 +84,7 @@ fn go_over_from_owner(moves: [Move]) -> BrowserTab {
   tab.visit(owners_link)
   expect tab.count(css(".lane.friend")) == 1
   play_moves(tab, [:write(13, 1)])
-  view_best(tab)
+  view_best(tab, "fern")
   tab.click("Go over it")
   go_to_roll(tab, 4)
   expect past_worm(tab) == "54 61 65 66"
@@ -125,21 +108,20 @@ test "from another seed, the page moves to this one, and leaves the other's game
 }
 
 test "if Back has left the seed meanwhile, playing on returns to it, and to the friend" {
-  link = "/?seed=fern&friend={friends_moves}&try=first"
   tab = open_tab("/?seed=newt")
   tab.click("New game")
-  tab.type("Or a seed of your own, or a friend's", "https://example.com{link}")
+  tab.type(seed_field, "https://example.com{friends_link}")
   tab.click("Play this seed")
   play_moves(tab, game_b)
   tab.click("Go over it")
   tab.back()
   expect tab.address() == "/?seed=newt"
   play_on_from(tab, 3)
-  expect tab.address() == link and inked(tab) == "54 66"
+  expect tab.address() == friends_link and inked(tab) == "54 66"
 }
 
 test "once one tab has played on, another still shows the old game, and can't" {
-  first = go_over(game_b)
+  first = play_and_go_over(game_b)
   second = open_tab("/?seed=fern")
   second.click("Go over it")
   play_on_from(first, 3)
@@ -152,7 +134,7 @@ test "once one tab has played on, another still shows the old game, and can't" {
 }
 
 test "a tab that hasn't heard of an unfinished game is refused too, and then says why" {
-  tab = go_over(game_b)
+  tab = play_and_go_over(game_b)
   newer = save_of("fern", "35l")
   set_saved_text(tab, newer, is_heard: false)
   play_on_from(tab, 2)
@@ -162,7 +144,7 @@ test "a tab that hasn't heard of an unfinished game is refused too, and then say
 
 test "on a phone, the reason for a refusal is in view, and so is the turn after playing on" {
   set_time_limit(120s)
-  tab = open_tab("/?seed=fern&friend={friends_moves}&try=first")
+  tab = open_tab(friends_link)
   resize_to(tab, phone)
   play_moves(tab, game_b)
   tab.click("Go over it")

@@ -3,28 +3,16 @@ import test_tabs { BrowserTab, css, open_tab, wait }
 import ./game { Move }
 import ./journal { Entry, Journal }
 import ./page_steps {
-  click_square, dice_shown, go_to_roll, inked, is_in_view, open_saved, past_worm, phone, play_moves,
-  resize_to, save_of, saved_text, set_saved_text,
+  answer, click_square, dice_shown, go_to_roll, inked, is_in_view, my_games, open_saved, past_worm,
+  phone, play_moves, play_on_from, question, remove_row, remove_seed, resize_to, rows_shown,
+  save_of, saved_text, set_saved_text, view_best, write_any_number,
 }
-import ./samples { friends_moves, game_a, game_b }
+import ./samples { friends_link, game_a, game_b }
 import ./seed { Seed }
 
 with test_tabs
 
 const nothing_listed = "Once you write a number, your game will be kept here."
-
-fn listed(tab: BrowserTab) -> List<Text> { tab.texts(css("tbody a")) }
-
-fn scores(tab: BrowserTab) -> List<Text> { tab.texts(css("tbody tr > :nth-child(2)")) }
-
-fn question(tab: BrowserTab) -> Text { tab.texts(css(".confirm :is(h2, p)")).join(" ") }
-
-fn answer(tab: BrowserTab, label: Str) { tab.click(css(".confirm button", text: label)) }
-
-fn remove(tab: BrowserTab, seed: Str) {
-  tab.click("Remove {seed}")
-  answer(tab, "Remove")
-}
 
 // Plays B on fern, writes one number on owner, and opens My games there.
 fn list_two_seeds() -> BrowserTab {
@@ -44,7 +32,9 @@ test "Remove asks first, and Cancel or Escape changes nothing" {
     expect question(tab).starts_with("Remove fern? Your best score of 4 on this seed will go")
     expect saved_text(tab) == before
     if is_by_key { tab.press("escape") } else { answer(tab, "Cancel") }
-    expect question(tab) == "" and listed(tab) == ["owner", "fern"] and saved_text(tab) == before
+    expect question(tab) == ""
+      and rows_shown(tab) == ["owner unfinished", "fern 4"]
+      and saved_text(tab) == before
   }
 }
 
@@ -68,21 +58,20 @@ test "the question names a best score if there is one, and an unfinished game if
 
 test "a removed seed leaves the list for good, and the page's game is left alone" {
   tab = list_two_seeds()
-  remove(tab, "fern")
+  remove_row(tab, "fern")
   if each(false, true) {
     tab.reload()
     tab.click("My games")
   }
 
-  expect listed(tab) == ["owner"] and scores(tab) == ["unfinished"]
+  expect rows_shown(tab) == ["owner unfinished"]
   expect inked(tab) == "13" and tab.texts(css("#square-1")) == ["13"]
   tab.click("Close")
   expect dice_shown(tab, ".tray") == [2, 5, 1]
 }
 
 test "a page that's on the removed seed stays there, on a blank worm, with its friend" {
-  link = "/?seed=fern&friend={friends_moves}&try=first"
-  tab = open_tab(link)
+  tab = open_tab(friends_link)
   tab.click("My games")
   on_first_visit = tab.texts(css("dialog"))
   tab.click("Close")
@@ -98,26 +87,21 @@ test "a page that's on the removed seed stays there, on a blank worm, with its f
 
   expect tab.texts(css("dialog")) == on_first_visit and tab.is_visible(nothing_listed)
   tab.click("Close")
-  expect tab.address() == link and inked(tab) == "" and tab.is_visible("Roll 1")
+  expect tab.address() == friends_link and inked(tab) == "" and tab.is_visible("Roll 1")
   expect dice_shown(tab, ".tray") == [4, 3, 5] and tab.texts(css(".friend .points")) == ["0 of 47"]
 }
 
 test "a removed seed is listed again by a number, as a replay, with only its later scores" {
   tab = list_two_seeds()
-  remove(tab, "fern")
+  remove_row(tab, "fern")
   tab.visit("/?seed=fern")
-  tab.click("My games")
-  expect listed(tab) == ["owner"]
-  tab.click("Close")
+  expect my_games(tab) == ["owner unfinished"]
   play_moves(tab, game_a[..1])
-  tab.click("My games")
-  expect listed(tab) == ["fern", "owner"] and scores(tab) == ["unfinished", "unfinished"]
-  tab.click("Close")
+  expect my_games(tab) == ["fern unfinished", "owner unfinished"]
   play_moves(tab, game_a[1..])
   expect tab.is_visible("This was a replay.")
-  tab.click("My games")
-  expect scores(tab) == ["2", "unfinished"]
-  tab.click("View the best game on fern")
+  expect my_games(tab) == ["fern 2", "owner unfinished"]
+  view_best(tab, "fern")
   expect tab.value("Link").ends_with("/?seed=fern&friend=54a66b&try=replay")
 }
 
@@ -127,7 +111,7 @@ test "a seed from an old save is removed, and the other keeps its score and its 
     `{"entries":[{"seed":"owner","moves":"13b"},{"seed":"fern","moves":"54a66b","best":4}]}`,
   )
   tab.click("My games")
-  remove(tab, "owner")
+  remove_row(tab, "owner")
   expect tab.texts(css("tbody tr > *")) == ["fern", "4", "Remove"] and tab.count(css(".alert")) == 0
   tab.visit("/?seed=fern")
   expect inked(tab) == "54 66" and tab.texts(css(".total")) == ["2 points"]
@@ -139,15 +123,14 @@ test "when a page of the list empties, the page before it is shown" {
   tab = open_tab("/")
   for number in 1..=26 {
     tab.visit("/?seed=s{number}")
-    tab.click(css(".offer:first-child"))
-    tab.double_click(css("#square-5"))
+    write_any_number(tab)
   }
 
   tab.click("My games")
   tab.click("Next page")
-  expect listed(tab) == ["s1"]
-  remove(tab, "s1")
-  expect listed(tab) == List.filled_by(25, at => "s{26 - at}")
+  expect rows_shown(tab) == ["s1 unfinished"]
+  remove_row(tab, "s1")
+  expect rows_shown(tab) == List.filled_by(25, at => "s{26 - at} unfinished")
 }
 
 // Opens My games with one number written on each seed from s1 to this one, which is listed first.
@@ -167,10 +150,10 @@ test "the list stays on its page while that has rows, and then goes back just on
   tab = list_seeds_up_to(52)
   tab.click("Next page")
   tab.click("Next page")
-  remove(tab, "s2")
-  expect listed(tab) == ["s1"]
-  remove(tab, "s1")
-  expect listed(tab) == List.filled_by(25, at => "s{27 - at}")
+  remove_row(tab, "s2")
+  expect rows_shown(tab) == ["s1 unfinished"]
+  remove_row(tab, "s1")
+  expect rows_shown(tab) == List.filled_by(25, at => "s{27 - at} unfinished")
 }
 
 fn list_in_another_tab(address: Str) -> BrowserTab {
@@ -182,25 +165,27 @@ fn list_in_another_tab(address: Str) -> BrowserTab {
 test "the seed goes from another tab too, and a move there doesn't bring it back" {
   first = list_two_seeds()
   second = list_in_another_tab("/?seed=owner")
-  expect listed(second) == ["owner", "fern"]
-  remove(first, "fern")
-  expect listed(second) == ["owner"]
+  expect rows_shown(second) == ["owner unfinished", "fern 4"]
+  remove_row(first, "fern")
+  expect rows_shown(second) == ["owner unfinished"]
   second.click("Close")
   play_moves(second, [:write(25, 7)])
   second.click("My games")
-  expect listed(first) == ["owner"] and listed(second) == ["owner"] and inked(first) == "13 25"
+  expect rows_shown(first) == ["owner unfinished"]
+    and rows_shown(second) == ["owner unfinished"]
+    and inked(first) == "13 25"
 }
 
 test "a tab that hasn't heard of the removal doesn't bring the seed back, from any seed" {
   (seed, move, worm) = each(("fern", game_b[1], ""), ("owner", Move.write(13, 1), "13"))
   tab = open_saved(seed, save_of("fern", "54a"))
   other = open_saved("fern", save_of("fern", "54a"), browser: "other")
-  other.click("My games")
-  remove(other, "fern")
+  remove_seed(other, "fern")
   set_saved_text(tab, saved_text(other), is_heard: false)
   play_moves(tab, [move])
   tab.click("My games")
-  expect inked(tab) == worm and listed(tab).join(" ") == if seed == "fern" { "" } else { "owner" }
+  expect inked(tab) == worm
+  expect rows_shown(tab).join(" ") == if seed == "fern" { "" } else { "owner unfinished" }
 }
 
 test "if another tab has played the seed since the question, it's asked again" {
@@ -228,7 +213,7 @@ test "while two tabs are asked about one seed, a third's move on another is kept
   play_moves(open_tab("/?seed=owner"), [:write(25, 7)])
   for tab in [first, second] {
     answer(tab, "Remove")
-    expect question(tab) == "" and listed(tab) == ["owner"] and inked(tab) == "13 25"
+    expect question(tab) == "" and rows_shown(tab) == ["owner unfinished"] and inked(tab) == "13 25"
   }
 }
 
@@ -236,9 +221,7 @@ test "removing a seed rubs out its pencil, even on a blank worm, and no other se
   (seed, pencilled) = each(("fern", 0), ("newt", 1))
   tab = open_saved(seed, `{"entries":[{"seed":"fern","moves":"","best":2}]}`)
   click_square(tab, 5)
-  tab.click("My games")
-  remove(tab, "fern")
-  tab.click("Close")
+  remove_seed(tab, "fern")
   expect tab.count(css(".picked")) == pencilled
 }
 
@@ -249,24 +232,23 @@ test "a best game that's open in another tab closes, though not while it's being
   expect second.is_visible("Best game")
   is_going_over = each(false, true)
   if is_going_over { second.click("Go over it") }
-  remove(first, "fern")
+  remove_row(first, "fern")
   if is_going_over {
     go_to_roll(second, 4)
     expect past_worm(second) == "54 61 65 66"
     second.press("escape")
   }
 
-  expect not second.is_visible("Best game") and listed(second) == ["owner"]
+  expect not second.is_visible("Best game") and rows_shown(second) == ["owner unfinished"]
 }
 
 test "playing on from a game that's been removed meanwhile doesn't bring its best score back" {
   first = list_two_seeds()
   second = open_tab("/?seed=fern")
   second.click("Go over it")
-  remove(first, "fern")
-  go_to_roll(second, 2)
-  second.click("Play on from here")
-  expect inked(second) == "54" and listed(first) == ["fern", "owner"]
+  remove_row(first, "fern")
+  play_on_from(second, 2)
+  expect inked(second) == "54" and rows_shown(first) == ["fern unfinished", "owner unfinished"]
   expect first.texts(css("tbody tr:first-child > *")) == ["fern", "unfinished", "Remove"]
 }
 
@@ -291,8 +273,7 @@ test "on a phone, a long seed's buttons and question are in view, and keys alone
   resize_to(tab, phone)
   play_moves(tab, game_b)
   tab.visit("/?seed={long}")
-  tab.click(css(".offer:first-child"))
-  tab.double_click(css("#square-5"))
+  write_any_number(tab)
   tab_to(tab, "My games")
   tab.press("enter")
   expect tab.texts(css("tbody button")) == ["Remove", "View", "Remove"]
@@ -305,7 +286,7 @@ test "on a phone, a long seed's buttons and question are in view, and keys alone
   tab.press("escape")
   expect tab.is_focused("Remove {long}")
   remove_by_keys(tab)
-  expect listed(tab) == ["fern"]
+  expect rows_shown(tab) == ["fern 4"]
   tab.press("shift+tab")
   tab.press("enter")
   expect tab.texts(css(".best-score, dialog .inked")).join(" ") == "4 points on fern 54 61 65 66"
@@ -317,7 +298,8 @@ test "the focus goes to the row that takes the removed one's place, or else to t
   if last > 25 { tab.click("Next page") }
   tab.focus("Remove {seed}")
   remove_by_keys(tab)
-  expect not listed(tab).has(seed) and tab.is_focused("Remove {next}")
+  expect not rows_shown(tab).any(row => row.starts_with("{seed} "))
+    and tab.is_focused("Remove {next}")
 }
 
 test "once the last row has gone, no key reaches the game, and Escape closes the list" {

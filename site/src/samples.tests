@@ -39,6 +39,7 @@ pub const game_d: List<Move> = [
 
 // A friend's game of fern, which scores 47 in 25 rolls.
 pub const friends_moves = "53s64w14b66y31i51q24g54t32j41n56v52r35l65x55u36m43p21f15c33k11a16dzzz"
+pub const friends_link: Text = "/?seed=fern&friend={friends_moves}&try=first"
 
 pub fn fern_after(moves: [Move]) -> Game {
   var game = Game(fern())

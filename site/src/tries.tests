@@ -1,10 +1,10 @@
-import test_tabs { BrowserTab, css, open_tab }
-import ./page_steps { open_saved, play_moves, save_of, saved_text, set_saved_text }
+import test_tabs { css, open_tab }
+import ./page_steps {
+  open_saved, play_moves, said_of_try, save_of, saved_text, set_saved_text, write_any_number,
+}
 import ./samples { game_a, game_b }
 
 with test_tabs
-
-fn said_of_try(tab: BrowserTab) -> Text { tab.texts(css(".ending .kind")).join(" ") }
 
 test "a first try is still one after a reload or a visit elsewhere, and the next is a replay" {
   tab = open_tab("/?seed=fern")
@@ -53,8 +53,7 @@ test "a game that's begun when the saves can't be read says neither, and the nex
 test "once an unreadable save is saved over, only a seed that it didn't name has a first try" {
   (named, said) = each(("fern", ""), ("ferns", "This was a first try."))
   tab = open_saved("newt", save_of(named, "").replace("]", ""))
-  tab.click(css(".offer:first-child"))
-  tab.double_click(css("#square-5"))
+  write_any_number(tab)
   tab.visit("/?seed=fern")
   play_moves(tab, game_a)
   expect tab.is_visible("No squares left to fill") and said_of_try(tab) == said
