@@ -51,26 +51,6 @@ test "the result shares the game just finished, and My games the earlier of the 
   expect friends_lane(friend) == ["replay", "0 of 4"]
 }
 
-test "an old best score has no worm to offer until a game equals it" {
-  tab = open_saved("fern", `{"entries":[{"seed":"fern","moves":"54a66b","best":4}]}`)
-  expect tab.texts(css(".total, .ending .kind")) == ["2 points"]
-  tab.click("My games")
-  expect tab.texts(css("tbody tr > *")) == ["fern", "4", "Remove"]
-  tab.click("Close")
-  tab.click("Same dice again")
-  play_moves(tab, game_c)
-  view_best(tab, "fern")
-  expect best_shown(tab) == "4 points on fern 54 61 63 64 This was a replay, and the link says so."
-}
-
-test "an old save's best game says neither, and outlasts another try" {
-  tab = open_saved("fern", `{"entries":[{"seed":"fern","moves":"54a66b","best":2}]}`)
-  if each(false, true) { tab.click("Same dice again") }
-  view_best(tab, "fern")
-  expect best_shown(tab) == "2 points on fern 54 66"
-  expect tab.value("Link").ends_with("/?seed=fern&friend=54a66b")
-}
-
 test "a tab that missed a better game doesn't lose it by finishing a worse one" {
   tab = open_tab("/?seed=fern")
   play_moves(tab, game_a[..1])

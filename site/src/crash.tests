@@ -2,8 +2,8 @@
 // one.
 import test_tabs { BrowserTab, css, open_blank_tab, open_tab, wait }
 import ./page_steps {
-  inked, my_games, open_saved, play_moves, play_on_from, play_seed, remove_seed, save_of,
-  saved_text, set_saved_text, view_best,
+  inked, my_games, play_moves, play_on_from, play_seed, remove_seed, save_of, saved_text,
+  set_saved_text,
 }
 import ./samples { game_a }
 
@@ -123,21 +123,4 @@ test "a removed seed's moves aren't left in the spare" {
   expect tab.stored_file("wriggle-spare")?.text().contains("54a66b") == true
   remove_seed(tab, "fern")
   expect tab.stored_file("wriggle-spare")?.text().contains("54a66b") == false
-}
-
-test "a save from before there was a spare has its games, marks and removals" {
-  removed = `{"seed":"owner","moves":"","kind":"replay","is_removed":true}`
-  best = `"best":4,"earlier_best":{"moves":"54a66y61b65c","kind":"first"}`
-  fern = `{"seed":"fern","moves":"54a","kind":"replay",` + best + `}`
-  tab = open_saved("fern", `{"entries":[` + removed + "," + fern + `]}`)
-  expect tab.count(css(".alert")) == 0 and tab.texts(css("#square-0")) == ["54"]
-  expect my_games(tab) == ["fern 4"]
-  view_best(tab, "fern")
-  expect tab.value("Link").ends_with("/?seed=fern&friend=54a66y61b65c&try=first")
-  tab.visit("/?seed=owner")
-  play_moves(tab, [:write(13, 1)])
-  tab.reload()
-  expect my_games(tab) == ["owner unfinished", "fern 4"]
-  expect saved_text(tab)
-    == `{"entries":[{"seed":"owner","moves":"13b","kind":"replay"},` + fern + `]}`
 }

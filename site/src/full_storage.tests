@@ -5,7 +5,7 @@ import ./paper { drawn_moves, drawn_seed, paper_after }
 import ./page_steps {
   inked, my_games, open_saved, play_moves, play_seed, remove_seed, save_of, set_saved_text,
 }
-import ./samples { game_a, game_b }
+import ./samples { game_a, game_b, short_game }
 
 with test_tabs
 
@@ -15,6 +15,13 @@ fn play_while_full(tab: BrowserTab, moves: [Move]) {
   expect tab.has_text(css("#notices"), "Your changes couldn't be saved on this device.")
   tab.click("Dismiss")
   tab.set_storage_full(false)
+}
+
+test "the game can be played when nothing can be saved" {
+  tab = open_tab("/?seed=fern")
+  tab.set_storage_full(true)
+  play_moves(tab, short_game[..3])
+  expect inked(tab) == "54 61 64"
 }
 
 test "once there's room, the next move saves the game beside another tab's" {

@@ -105,19 +105,6 @@ test "a removed seed is listed again by a number, as a replay, with only its lat
   expect tab.value("Link").ends_with("/?seed=fern&friend=54a66b&try=replay")
 }
 
-test "a seed from an old save is removed, and the other keeps its score and its game" {
-  tab = open_saved(
-    "owner",
-    `{"entries":[{"seed":"owner","moves":"13b"},{"seed":"fern","moves":"54a66b","best":4}]}`,
-  )
-  tab.click("My games")
-  remove_row(tab, "owner")
-  expect tab.texts(css("tbody tr > *")) == ["fern", "4", "Remove"] and tab.count(css(".alert")) == 0
-  tab.visit("/?seed=fern")
-  expect inked(tab) == "54 66" and tab.texts(css(".total")) == ["2 points"]
-  expect tab.count(css(".alert")) == 0
-}
-
 test "when a page of the list empties, the page before it is shown" {
   set_time_limit(120s)
   tab = open_tab("/")

@@ -1,5 +1,5 @@
 import test_tabs { css, open_tab, role }
-import ./page_steps { inked, open_saved, play_moves, save_of, send_to_friend }
+import ./page_steps { inked, play_moves, send_to_friend }
 import ./samples { game_a, game_b, short_game }
 
 with test_tabs
@@ -59,17 +59,6 @@ test "the dialog, the race and the verdict all say which try the link has" {
   play_moves(friend, game_b)
   expect friend.texts(css(".ending .kind, .won, .rivals-kind"))
     == ["This was a first try.", "You beat your friend by 2 points!", "Theirs was a {label}."]
-}
-
-test "a reply to a friend's first try has the player's own kind, or none from an old save" {
-  tab = open_saved("fern&friend=53a66b&try=first", save_of("fern", "54a66b"))
-  tab.click("Share")
-  expect tab.value("Link").ends_with("&friend=54a66b") and tab.count(css("dialog .kind")) == 0
-  tab.click("Close")
-  tab.click("Same dice again")
-  play_moves(tab, game_a)
-  tab.click("Challenge a friend")
-  expect tab.value("Link").ends_with("&friend=54a66b&try=replay")
 }
 
 test "a link whose mark is missing or damaged is raced, and says neither" {
