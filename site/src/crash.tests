@@ -2,10 +2,10 @@
 // one.
 import test_tabs { BrowserTab, css, open_blank_tab, open_tab, wait }
 import ./page_steps {
-  inked, my_games, play_moves, play_on_from, play_seed, remove_seed, save_of, saved_text,
-  set_saved_text,
+  best_shown, inked, my_games, play_moves, play_on_from, play_seed, remove_seed, save_of,
+  saved_text, set_saved_text, view_best,
 }
-import ./samples { game_a }
+import ./samples { game_a, game_b }
 
 with test_tabs
 
@@ -123,4 +123,21 @@ test "a removed seed's moves aren't left in the spare" {
   expect tab.stored_file("wriggle-spare")?.text().contains("54a66b") == true
   remove_seed(tab, "fern")
   expect tab.stored_file("wriggle-spare")?.text().contains("54a66b") == false
+}
+
+test "a game that was played on comes back beside its best game, under a friend's link" {
+  var tab = open_tab("/?seed=owner")
+  play_moves(tab, [:write(13, 1)])
+  on_disk = texts_of(tab)
+  tab.visit("/?seed=fern")
+  play_moves(tab, game_b)
+  tab.click("Go over it")
+  play_on_from(tab, 3)
+  tab = crash(tab, on_disk)
+  tab.visit("/?seed=fern&friend=54a66b&try=first")
+  expect tab.is_visible("Roll 3") and inked(tab) == "54 66"
+  expect tab.texts(css(".friend .kind")) == ["first try"]
+  expect my_games(tab) == ["fern 4", "owner unfinished"]
+  view_best(tab, "fern")
+  expect best_shown(tab).starts_with("4 points on fern 54 61 65 66 This was a first try")
 }

@@ -1,6 +1,6 @@
 import test_tabs { css, open_tab, role }
 import ./page_steps { inked, play_moves }
-import ./samples { short_game }
+import ./samples { game_c, short_game }
 
 with test_tabs
 
@@ -70,4 +70,15 @@ test "no screen about a game of one move has a 1 before a plural" {
       expect not " {text}".contains(" 1 {noun}")
     }
   }
+}
+
+test "a tie isn't highlighted" {
+  tab = open_tab("/?seed=fern&friend=54a66y61b65c&try=replay")
+  play_moves(tab, game_c)
+  expect tab.texts(css(".verdict, .rivals-kind")) == [
+    "You tied with your friend.",
+    "Theirs was a replay.",
+    "You were 33 points behind the early bird.",
+  ]
+  expect tab.count(css(".won")) == 0
 }

@@ -3,7 +3,9 @@ import test_tabs { BrowserTab, css, open_tab, role }
 import ./game { Move }
 import ./paper { drawn_moves, drawn_seed, paper_after }
 import ./page_steps {
-  inked, my_games, open_saved, play_moves, play_seed, remove_seed, save_of, set_saved_text,
+  best_shown, close_best, inked, my_games, open_saved, play_and_go_over, play_moves, play_on_from,
+  play_seed, remove_row, remove_seed, rows_shown, said_of_try, save_of, set_saved_text,
+  unsaved_notice, view_best,
 }
 import ./samples { game_a, game_b, short_game }
 
@@ -85,10 +87,40 @@ test "a tab that couldn't save over an unreadable save follows the tab that does
   play_while_full(first, game_a[..1])
   expect first.has_text(css("main"), "couldn't be read")
   play_moves(open_tab("/?seed=owner"), [:write(13, 1)])
-  expect first.texts(role(:alert)) == ["Your latest changes aren't saved. Each move tries again."]
+  expect first.texts(role(:alert)) == [unsaved_notice]
   play_moves(first, game_a[1..])
   first.reload()
   expect my_games(first) == ["fern 2", "owner unfinished"] and first.count(css(".kind")) == 0
+}
+
+test "a game that's played on while storage is full is saved later, as a replay" {
+  tab = play_and_go_over(game_b)
+  tab.set_storage_full(true)
+  play_on_from(tab, 3)
+  expect inked(tab) == "54 66" and tab.texts(css("main .alert")) == [unsaved_notice]
+  tab.set_storage_full(false)
+  play_moves(tab, game_b[2..3])
+  expect tab.count(css("main .alert")) == 0
+  tab.reload()
+  expect inked(tab) == "54 61 66"
+  view_best(tab, "fern")
+  expect best_shown(tab).starts_with("4 points on fern 54 61 65 66 This was a first try")
+  close_best(tab)
+  play_moves(tab, game_b[3..])
+  expect said_of_try(tab) == "This was a replay."
+}
+
+test "a removal that can't be saved shows with a warning, and a reload undoes it" {
+  tab = open_tab("/?seed=fern")
+  play_moves(tab, game_a[..1])
+  tab.set_storage_full(true)
+  tab.click("My games")
+  remove_row(tab, "fern")
+  expect rows_shown(tab).is_empty() and tab.texts(css("dialog .alert")) == [unsaved_notice]
+  expect inked(tab) == ""
+  tab.reload()
+  expect inked(tab) == "54" and my_games(tab) == ["fern unfinished"]
+  expect tab.count(role(:alert)) == 0
 }
 
 // With two tabs and two seeds, visits often meet.

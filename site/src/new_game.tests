@@ -4,6 +4,11 @@ import ./samples { short_game }
 
 with test_tabs
 
+const unclear_link =
+  "It isn't clear where that link ends. Paste the link alone, with nothing around it."
+
+const link_without_seed = "That link has no seed in it. Try opening it instead."
+
 test "a seed that's typed in is played, however it's capitalized" {
   tab = open_tab("/")
   tab.click("New game")
@@ -63,7 +68,7 @@ test "a link that has no seed isn't played as if it were one" {
   tab.click("New game")
   tab.type(seed_field, "https://example.com/wriggle/")
   expect tab.is_disabled("Play this seed")
-  expect tab.is_visible("That link has no seed in it. Try opening it instead.")
+  expect tab.is_visible(link_without_seed)
 }
 
 test "a pasted link says which try it has" {
@@ -89,8 +94,7 @@ test "a link that runs into the rest of its message is refused, with a word on w
   tab.paste(seed_field, message)
   tab.press("enter")
   expect tab.address() == "/?seed=owner" and tab.is_disabled("Play this seed")
-  expect tab.texts(role(:alert))
-    == ["It isn't clear where that link ends. Paste the link alone, with nothing around it."]
+  expect tab.texts(role(:alert)) == [unclear_link]
 }
 
 test "a link whose end is plain, or that's pasted alone, is played" {
@@ -109,4 +113,39 @@ test "a link whose end is plain, or that's pasted alone, is played" {
   play_seed(tab, pasted)
   expect tab.texts(css(".seed b")) == [seed] and dice_shown(tab, ".tray") == dice
   expect tab.texts(css(".friend .kind, .friend .points")).join(" ") == friend
+}
+
+test "how a pasted link begins decides whether it keeps a last dot, and whether it's a link" {
+  (pasted, seed, dice) = each(
+    ("https://example.com/?seed=etc.", "etc.", [4, 5, 3]),
+    ("HTTPS://example.com/?seed=etc.", "etc", [1, 1, 5]),
+    ("example.com/?seed=etc.", "etc", [1, 1, 5]),
+    ("example.com/wriggle", "example.com/wriggle", [4, 1, 1]),
+    ("Try example.com/?seed=fern now", "fern", [4, 3, 5]),
+    ("Try https://example.com/?seed=fern or https://example.com/?seed=café", "fern", [4, 3, 5]),
+  )
+  tab = open_tab("/?seed=owner")
+  play_seed(tab, pasted)
+  expect tab.texts(css(".seed b")) == [seed] and dice_shown(tab, ".tray") == dice
+}
+
+test "each refusal gives its own reason, or none if there's no seed and no sure link" {
+  (pasted, reason) = each(
+    ("Try example.com/?seed=café now", unclear_link),
+    ("Try https://example.com/?seed=café or https://example.com/?seed=fern", unclear_link),
+    ("Try https://example.com/?seed= ok", link_without_seed),
+    ("Try example.com/?seed= ok", ""),
+    (" - ", ""),
+  )
+  tab = open_tab("/?seed=owner")
+  tab.click("New game")
+  tab.paste(seed_field, pasted)
+  expect tab.is_disabled("Play this seed") and tab.texts(role(:alert)).join(" ") == reason
+}
+
+test "a message that runs on from a link's mark spoils just the mark" {
+  tab = open_tab("/?seed=owner")
+  play_seed(tab, "Try https://example.com/?seed=fern&friend=54a66b&try=first😀")
+  expect tab.texts(css(".seed b")) == ["fern"]
+  expect tab.texts(css(".friend .kind, .friend .points")) == ["0 of 2"]
 }

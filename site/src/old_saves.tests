@@ -1,8 +1,8 @@
 // Saves that earlier releases wrote still open. journal.tests has the same rules without a page.
 import test_tabs { css }
 import ./page_steps {
-  best_shown, inked, my_games, open_saved, play_moves, remove_row, said_of_try, save_of, saved_text,
-  view_best,
+  answer, best_shown, inked, my_games, open_saved, play_moves, play_on_from, question, remove_row,
+  rows_shown, said_of_try, save_of, saved_text, view_best,
 }
 import ./samples { game_a, game_c }
 
@@ -77,4 +77,21 @@ test "a save from before there was a spare has its games, marks and removals" {
   expect my_games(tab) == ["owner unfinished", "fern 4"]
   expect saved_text(tab)
     == `{"entries":[{"seed":"owner","moves":"13b","kind":"replay"},` + fern + `]}`
+}
+
+test "a game under an old spelling is listed and removed by itself, and doesn't stop playing on" {
+  old_spelling = `{"seed":"Fern","moves":"54a"}`
+  fern = `{"seed":"fern","moves":"54a66b","kind":"first","best":2}`
+  tab = open_saved("fern", `{"entries":[` + old_spelling + "," + fern + `]}`)
+  expect inked(tab) == "54 66" and tab.count(css(".alert")) == 0
+  expect my_games(tab) == ["Fern unfinished", "fern 2"]
+  tab.click("Go over it")
+  play_on_from(tab, 2)
+  expect inked(tab) == "54" and tab.count(css("dialog")) == 0
+  play_moves(tab, game_a[1..])
+  tab.click("My games")
+  tab.click("Remove Fern")
+  expect question(tab).contains("Your unfinished game on this seed will go for good.")
+  answer(tab, "Remove")
+  expect rows_shown(tab) == ["fern 2"] and inked(tab) == "54 66"
 }

@@ -17,6 +17,8 @@ pub fn set_saved_text(tab: BrowserTab, text: Str?, is_heard: Bool = true) {
   tab.store(:local, journal_key, text, is_heard: is_heard)
 }
 
+pub const unsaved_notice = "Your latest changes aren't saved. Each move tries again."
+
 // Opens a seed in a browser that already has this text as its saved games.
 pub fn open_saved(seed: Str, saved: Str, browser: Str = "tab") -> BrowserTab {
   tab = open_blank_tab(browser: browser)

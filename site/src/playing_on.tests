@@ -1,9 +1,9 @@
 import test_tabs { BrowserTab, css, open_tab, role }
 import ./game { Move }
 import ./page_steps {
-  close_best, dice_shown, go_to_roll, inked, is_in_view, past_worm, phone, play_and_go_over,
-  play_moves, play_on_from, resize_to, save_of, saved_text, seed_field, set_saved_text, show_worm,
-  view_best,
+  close_best, dice_shown, go_to_roll, inked, is_in_view, open_saved, past_worm, phone,
+  play_and_go_over, play_moves, play_on_from, resize_to, save_of, saved_text, seed_field,
+  set_saved_text, show_worm, view_best,
 }
 import ./samples { friends_link, game_b, game_d }
 
@@ -118,6 +118,22 @@ test "if Back has left the seed meanwhile, playing on returns to it, and to the 
   expect tab.address() == "/?seed=newt"
   play_on_from(tab, 3)
   expect tab.address() == friends_link and inked(tab) == "54 66"
+}
+
+test "on a phone, playing on over a blank worm scrolls back up, though no result was showing" {
+  set_time_limit(120s)
+  best = `"best":2,"earlier_best":{"moves":"54a66b"}`
+  tab = open_saved("fern", `{"entries":[{"seed":"fern","moves":"",` + best + `}]}`)
+  resize_to(tab, phone)
+  tab.focus("My games")
+  tab.scroll_by(css(".tray h2"), 0.0, 400.0)
+  tab.press("enter")
+  tab.click("View the best game on fern")
+  tab.click("Go over it")
+  go_to_roll(tab, 2)
+  expect not is_in_view(tab, "main .board", phone)
+  tab.click("Play on from here")
+  expect inked(tab) == "54" and is_in_view(tab, "header, .board, .tray, #score", phone)
 }
 
 test "once one tab has played on, another still shows the old game, and can't" {

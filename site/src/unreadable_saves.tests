@@ -1,7 +1,8 @@
 // What the page says and does when a save has been damaged.
 import test_tabs { css, open_tab, role }
 import ./page_steps {
-  inked, open_saved, play_moves, said_of_try, save_of, set_saved_text, write_any_number,
+  inked, open_saved, play_moves, said_of_try, save_of, set_saved_text, unsaved_notice,
+  write_any_number,
 }
 import ./samples { game_a, short_game }
 
@@ -106,4 +107,20 @@ test "a save whose list is misnamed can't be read, and its seeds have no first t
   tab.visit("/?seed=fern")
   play_moves(tab, game_a)
   expect tab.is_visible("No squares left to fill") and said_of_try(tab) == ""
+}
+
+test "a damaged game is reported on its own seed, and again if its replacement wasn't saved" {
+  notice = "Your saved game on this seed couldn't be read, but you can still play."
+  whole = `{"seed":"owner","moves":"13b","kind":"first"}`
+  damaged = `{"seed":"fern","moves":"11a","kind":"first"}`
+  tab = open_saved("owner", `{"entries":[` + whole + "," + damaged + `]}`)
+  expect tab.texts(css("#square-1 .inked")) == ["13"] and tab.count(css(".alert")) == 0
+  tab.visit("/?seed=fern")
+  expect inked(tab) == "" and tab.texts(css("main .alert")) == [notice]
+  tab.set_storage_full(true)
+  play_moves(tab, game_a)
+  expect tab.texts(css("main .alert")) == [unsaved_notice]
+  expect said_of_try(tab) == "This was a replay."
+  tab.reload()
+  expect inked(tab) == "" and tab.texts(css("main .alert")) == [notice]
 }

@@ -1,5 +1,5 @@
 // Drives the built site in Chromium, for what a page test can't do: kill the browser, force its
-// colors, or give it scroll bars that take up room.
+// colors, read a style, or give it scroll bars that take up room.
 import { spawn } from "node:child_process";
 import { once } from "node:events";
 import { mkdtempSync, readFileSync, rmSync } from "node:fs";
