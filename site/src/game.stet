@@ -130,6 +130,8 @@ pub fn Game.is_over(self) -> Bool {
   @misses() >= miss_limit or @sheet.is_finished()
 }
 
+pub fn Game.is_under_way(self) -> Bool { not @is_over() and not @moves.is_empty() }
+
 pub fn Game.allows(self, move: Move) -> Bool {
   claim result == (not @is_over() and keeps_the_rules(move, @roll(), @moves))
 

@@ -95,7 +95,8 @@ fn remove_if_confirmed(name: Text) -> Bool {
 }
 
 fn what_goes(entry: Entry) -> Text {
-  lost: Text = match (entry.best, entry.is_under_way()) {
+  is_under_way = entry.latest_game() is some(game) and game.is_under_way()
+  lost: Text = match (entry.best, is_under_way) {
     (some(best), true) => "Your best score of {best} and your unfinished game"
     (some(best), false) => "Your best score of {best}"
     (none, true) => "Your unfinished game"

@@ -37,11 +37,8 @@ fn Entry.has_best_score(self, seed: Seed, moves: Str) -> Bool {
   transcript.read(seed, moves) is some(game) and game.is_over() and @best == game.score().total()
 }
 
-// Whether its latest try is unfinished, and has any move in it.
-pub fn Entry.is_under_way(self) -> Bool {
-  seed = Seed.read(@seed) else return false
-  transcript.read(seed, @moves) is some(game) and not game.is_over() and not game.moves.is_empty()
-}
+// This is the entry's own game. Under an old spelling, that isn't the one that its seed now opens.
+pub fn Entry.latest_game(self) -> Game? { transcript.read(try Seed.read(@seed), @moves) }
 
 // There's one entry for each seed, and the one that was played last comes first.
 pub data Journal { entries: List<Entry> = [] }
@@ -69,6 +66,11 @@ spec fn keeps_the_best(was: Journal, now: Journal, seed: Seed) -> Bool {
   }
 
   keeps_score and keeps_game
+}
+
+// A game that's a replay, or that says neither, never gives way to a first try.
+spec fn makes_no_first_try(was: Journal, now: Journal, seed: Seed) -> Bool {
+  if now.kind_for(seed) == :first { was.kind_for(seed) == :first }
 }
 
 fn Journal.entry_for(self, seed: Seed) -> Entry? { @entry_named(seed.name) }
@@ -124,9 +126,7 @@ pub fn names_seed(saved: Str, seed: Seed) -> Bool {
 pub fn Journal.play(edit self, seen: Game, move: Move, is_in_doubt: Bool = false) {
   claim if (old self).game_for(seen.seed) != seen { identical(self, old self) }
   claim every seed: Seed { keeps_the_best(old self, self, seed) }
-  claim every seed: Seed {
-    if @kind_for(seed) == :first { (old self).kind_for(seed) == :first }
-  }
+  claim every seed: Seed { makes_no_first_try(old self, self, seed) }
 
   var game = @game_for(seen.seed)
   kind = if is_in_doubt and @entry_for(seen.seed) is none { none } else { @kind_for(seen.seed) }
@@ -136,18 +136,10 @@ pub fn Journal.play(edit self, seen: Game, move: Move, is_in_doubt: Bool = false
 pub fn Journal.restart(edit self, seen: Game) {
   claim if (old self).game_for(seen.seed) != seen { identical(self, old self) }
   claim every seed: Seed { keeps_the_best(old self, self, seed) }
-  claim every seed: Seed {
-    if @kind_for(seed) == :first { (old self).kind_for(seed) == :first }
-  }
+  claim every seed: Seed { makes_no_first_try(old self, self, seed) }
 
   game = @game_for(seen.seed)
   if game == seen and game.is_over() { @record(Game(seen.seed), TryKind.replay) }
-}
-
-// Whether the seed has an unfinished game with any move in it.
-pub fn Journal.is_under_way(self, seed: Seed) -> Bool {
-  game = @game_for(seed)
-  not game.is_over() and not game.moves.is_empty()
 }
 
 // Begins a replay with the moves that `earlier` made before this turn. Returns false if it can't.
@@ -170,7 +162,7 @@ pub fn Journal.play_on(edit self, earlier: Game, turn: Size) -> Bool {
     seed == earlier.seed or @entry_for(seed) == (old self).entry_for(seed)
   }
 
-  if turn >= earlier.moves.size or @is_under_way(earlier.seed) { return false }
+  if turn >= earlier.moves.size or @game_for(earlier.seed).is_under_way() { return false }
   @record(earlier.after(turn), TryKind.replay)
   true
 }
@@ -199,9 +191,7 @@ pub fn Journal.remove(edit self, seen: Entry) -> Bool {
     seed.name == seen.seed or @entry_for(seed) == (old self).entry_for(seed)
   }
 
-  claim every seed: Seed {
-    if @kind_for(seed) == :first { (old self).kind_for(seed) == :first }
-  }
+  claim every seed: Seed { makes_no_first_try(old self, self, seed) }
 
   claim every seed: Seed {
     if result and seed.name == seen.seed { @kind_for(seed) == :replay }

@@ -96,7 +96,7 @@ pub fn restart() {
   saves.change(it => it.restart(seen))
 }
 
-pub fn is_under_way(chosen: Seed) -> Bool { saves.journal.is_under_way(chosen) }
+pub fn is_under_way(chosen: Seed) -> Bool { saves.journal.game_for(chosen).is_under_way() }
 
 pub fn listed_entry(name: Str) -> Entry? { @played.first_where(entry => entry.seed == name) }
 
