@@ -1,7 +1,7 @@
 // Keeps the journal in the browser, and the same in every tab.
 import browser
 import storage
-import ./journal { Journal, names_seed }
+import ./journal { Journal, merged, names_seed }
 import ./seed { Seed }
 
 const journal_key = "wriggle-journal"
@@ -26,7 +26,7 @@ fn catch_up() {
     found = if text is some(saved) { Journal.read(saved) } else { Journal {} }
     backlog.is_unreadable = found is none
     now = found else return
-    backlog.shown = backlog.shown.merged(backlog.saved, now)
+    backlog.shown = merged(backlog.saved, backlog.shown, now)
     backlog.saved = now
   } else {
     @slot.read_again()
@@ -92,7 +92,7 @@ fn put_back_spare() -> Int? {
   text = await Files.read_text(file)
   serial = Files.name(file).to_int() else 0
   if serial > stored_serial() and Journal.read(text else "") is some(spare) {
-    change(it => it = it.merged(Journal {}, spare))
+    change(it => it = merged(Journal {}, it, spare))
   }
 
   serial

@@ -1,45 +1,46 @@
 // Bringing together two journals that have each changed since they were the same.
 part of journal
 
-// The journal that's saved `now`, with the changes that this one has made to the one that was saved
-// `before`. If both have changed a seed's games, what's saved stands.
-pub fn Journal.merged(self, before: Journal, now: Journal) -> Journal {
+// `ours` and `theirs` have both come from `base`. This gives theirs with our changes, which are
+// listed first. If both have changed a seed's games, theirs stand.
+pub fn merged(base: Journal, ours: Journal, theirs: Journal) -> Journal {
   // A seed's games are taken whole, from one or the other.
   claim every name: Text {
-    result.entry_named(name) == now.entry_named(name)
-      or result.entry_named(name) == @entry_named(name)
+    result.entry_named(name) == theirs.entry_named(name)
+      or result.entry_named(name) == ours.entry_named(name)
   }
 
-  // Nothing that another tab has saved is undone.
+  // Nothing of theirs is undone.
   claim every name: Text {
-    if now.entry_named(name) is some(theirs) {
-      if before.entry_named(name) != theirs or @entry_named(name) == before.entry_named(name) {
-        result.entry_named(name) == theirs
+    if theirs.entry_named(name) is some(entry) {
+      if base.entry_named(name) != entry or ours.entry_named(name) == base.entry_named(name) {
+        result.entry_named(name) == entry
       }
     }
   }
 
-  // Nor is a change of this tab's lost, unless another has saved that seed meanwhile.
+  // Nor is a change of ours lost, unless they have changed that seed too.
   claim every name: Text {
-    if @entry_named(name) is some(own) and before.entry_named(name) != own {
-      if now.entry_named(name) is none or now.entry_named(name) == before.entry_named(name) {
-        result.entry_named(name) == own
+    if ours.entry_named(name) is some(entry) and base.entry_named(name) != entry {
+      if theirs.entry_named(name) is none or theirs.entry_named(name) == base.entry_named(name) {
+        result.entry_named(name) == entry
       }
     }
   }
 
-  (own, was, saved) = (@by_name(), before.by_name(), now.by_name())
-  kept = @entries.filter(entry => keeps_own(entry.seed, own, was, saved))
-  Journal {
-    entries: kept + now.entries.filter(entry => not keeps_own(entry.seed, own, was, saved)),
-  }
+  sides = Sides { base: base.by_name(), ours: ours.by_name(), theirs: theirs.by_name() }
+  kept = ours.entries.filter(entry => sides.keeps_ours(entry.seed))
+  Journal { entries: kept + theirs.entries.filter(entry => not sides.keeps_ours(entry.seed)) }
 }
 
 type EntriesByName = Map<Text, Entry>
 
-fn keeps_own(name: Str, own: EntriesByName, was: EntriesByName, saved: EntriesByName) -> Bool {
-  is_changed = own.has(name) and own.get(name) != was.get(name)
-  is_changed and (not saved.has(name) or saved.get(name) == was.get(name))
+// Each journal is indexed once, since it may have thousands of seeds.
+data Sides { base: EntriesByName, ours: EntriesByName, theirs: EntriesByName }
+
+fn Sides.keeps_ours(self, name: Str) -> Bool {
+  is_changed = @ours.has(name) and @ours.get(name) != @base.get(name)
+  is_changed and (not @theirs.has(name) or @theirs.get(name) == @base.get(name))
 }
 
 fn Journal.by_name(self) -> EntriesByName {
