@@ -29,60 +29,77 @@ pub fn Invitation.href(self) -> Href {
   if @seed.name.ends_with(".") { "?seed={@seed.name}-" } else { "?seed={@seed.name}" }
 }
 
-// Someone who is asked for a seed may well paste a link, or the whole message that it came in.
-// Neither is ever read as a seed, which would have other dice.
-pub fn Invitation.read(typed: Str) -> Invitation? {
-  if has_unclear_link(typed) { return none }
-  if seed_query(typed) is some(query) {
-    return Invitation {
-      seed: try Seed.read(try url.find_param(query, "seed")),
-      moves: url.find_param(query, "friend"),
-      kind: TryKind.from_name(url.find_param(query, "try") else ""),
-    }
-  }
+// What was made of the text in New game. `nothing` has no seed, and no sure sign of a link.
+pub type Reading = found(Invitation) | nothing | link_without_seed | unclear_link
 
-  if has_link(typed) { none } else { Invitation { seed: try Seed.read(typed) } }
+pub fn Reading.invitation(self) -> Invitation? {
+  if self is :found(invitation) { invitation } else { none }
 }
 
-// Whether a link in a message ends with a seed that may have run on into the message.
-pub fn has_unclear_link(typed: Str) -> Bool {
-  if is_lone_link(typed) { return false }
-  parameters = (seed_query(typed) else return false).split('&').list()
-  at = parameters.find_where(has_seed) else panic("the query has a seed")
-  name = parameters[at].cut('=').1 else ""
+// Someone who is asked for a seed may well paste a link, or the whole message that it came in. A
+// text that has "://" or a seed parameter is never itself the seed, which would have other dice.
+// Any other text is, even one that looks like a link, as "example.com/wriggle" does.
+pub fn Invitation.read(typed: Str) -> Reading {
+  words = unicode.words(typed)
+  if first_seed_query(words) is some(query) {
+    if not is_link_alone(words) and may_run_on(query) { return :unclear_link }
+    if Invitation.from_query(query) is some(invitation) { return :found(invitation) }
+  } else if not has_scheme(typed) and Seed.read(typed) is some(seed) {
+    return :found(Invitation { seed })
+  }
 
-  // Another parameter shows where the seed ends, unless it belongs to a second link.
-  is_last = has_link(name) or not parameters[at + 1..].any(it => it.has('='))
-  is_last and not name.chars.all(is_plain)
+  if has_scheme(typed) { :link_without_seed } else { :nothing }
+}
+
+fn Invitation.from_query(query: Str) -> Invitation? {
+  Invitation {
+    seed: try Seed.read(try url.find_param(query, "seed")),
+    moves: url.find_param(query, "friend"),
+    kind: TryKind.from_name(url.find_param(query, "try") else ""),
+  }
 }
 
 // The query of the first link that has a seed.
-fn seed_query(typed: Str) -> Str? {
-  words = unicode.words(typed)
-  is_bare_link = words is [only] and only.starts_with("http")
+fn first_seed_query(words: [Str]) -> Str? {
   for word in words {
-    query = query_of(if is_bare_link { word } else { without_closing_marks(word) })
+    query = query_of(if keeps_closing_marks(words) { word } else { without_closing_marks(word) })
     if has_seed(query) { return query }
   }
 
   none
 }
 
-fn has_seed(query: Str) -> Bool { url.find_param(query, "seed") is not none }
+// This asks more of a link than `is_link_alone` does: it has to begin as a browser would write it.
+// So "https://example.com/?seed=etc." has the seed "etc.", but with "HTTPS://" or no scheme, "etc".
+fn keeps_closing_marks(words: [Str]) -> Bool { words is [only] and only.starts_with("http") }
 
-// A link may have been copied without its "https://".
-fn is_lone_link(typed: Str) -> Bool {
-  [word] = unicode.words(typed) else return false
-  if has_link(word) { return word.lower_ascii().starts_with("http") }
+// With no message around a link, its seed can't have run on into one. Its scheme may be in
+// capitals, or may not have been copied.
+fn is_link_alone(words: [Str]) -> Bool {
+  [word] = words else return false
+  if has_scheme(word) { return word.lower_ascii().starts_with("http") }
   word.cut('?').0.chars.all(char => is_plain(char) or char is '/' | ':')
 }
+
+// Whether a query ends with a seed that may have run on into the text after it.
+fn may_run_on(query: Str) -> Bool {
+  parameters = query.split('&').list()
+  at = parameters.find_where(has_seed) else panic("the query has a seed")
+  name = parameters[at].cut('=').1 else ""
+
+  // Another parameter shows where the seed ends, unless it belongs to a second link.
+  is_last = has_scheme(name) or not parameters[at + 1..].any(it => it.has('='))
+  is_last and not name.chars.all(is_plain)
+}
+
+fn has_seed(query: Str) -> Bool { url.find_param(query, "seed") is not none }
+
+fn has_scheme(text: Str) -> Bool { text.contains("://") }
 
 // An invitation's link spells every seed with just these characters.
 fn is_plain(char: Char) -> Bool {
   char is 'a'..='z' | 'A'..='Z' | '0'..='9' | '-' | '.' | '_' | '~' | '%' | '+'
 }
-
-pub fn has_link(typed: Str) -> Bool { typed.contains("://") }
 
 fn without_closing_marks(word: Str) -> Str {
   unicode.split_suffix_where(word, char => closing_marks.contains("{char}")).0

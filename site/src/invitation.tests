@@ -2,18 +2,19 @@ import ./samples { fern }
 
 test "a pasted link gives the same dice and the same friend as opening it would" {
   tail = each("", "#", "#top", "#?seed=newt")
-  expect Invitation.read("https://example.com/?seed=fern{tail}") == Invitation { seed: fern() }
+  expect Invitation.read("https://example.com/?seed=fern{tail}")
+    == :found(Invitation { seed: fern() })
   expect Invitation.read("https://example.com/?seed=fern&friend=53a66b{tail}")
-    == Invitation { seed: fern(), moves: "53a66b" }
+    == :found(Invitation { seed: fern(), moves: "53a66b" })
 }
 
 test "a link that's pasted alone keeps its last mark, as it would if it were opened" {
   name = each("etc.", "go!")
-  expect Invitation.read(" https://example.com/?seed={name} ")?.seed.name == name
+  expect Invitation.read(" https://example.com/?seed={name} ").invitation()?.seed.name == name
 }
 
 test "a seed that isn't a link may have a hash in it" {
-  expect Invitation.read("worm #1")?.seed.name == "worm-#1"
+  expect Invitation.read("worm #1").invitation()?.seed.name == "worm-#1"
 }
 
 fn invitation_to(seed: Seed, has_moves: Bool, kind: TryKind?) -> Invitation {
@@ -23,7 +24,7 @@ fn invitation_to(seed: Seed, has_moves: Bool, kind: TryKind?) -> Invitation {
 test "any seed's link reads back" (name: Text, has_moves: Bool, kind: TryKind?) {
   seed = Seed.read(name) else return
   invitation = invitation_to(seed, has_moves, kind)
-  expect Invitation.read("https://example.com/{invitation.href()}") == invitation
+  expect Invitation.read("https://example.com/{invitation.href()}") == :found(invitation)
 }
 
 // What people write around a link.
@@ -48,7 +49,7 @@ test "what's written around a link doesn't change it" (
   seed = Seed.read("{name}{each("", ".", "!)")}") else return
   invitation = invitation_to(seed, has_moves, kind)
   expect Invitation.read("{message.before}https://example.com/{invitation.href()}{message.after}")
-    == invitation
+    == :found(invitation)
 }
 
 // README.md's limit: these could all be more of the link.
@@ -79,7 +80,7 @@ test "whatever follows a link in a message, it gives its own dice or is refused"
   if not has_moves and could_be_more_link(after) { return }
   link = "https://example.com/{invitation_to(seed, has_moves, none).href()}"
   for before in ["Try ", "*", "来玩"] {
-    found = Invitation.read("{before}{link}{after}") else continue
+    found = Invitation.read("{before}{link}{after}").invitation() else continue
     expect found.seed == seed
   }
 }
@@ -92,7 +93,7 @@ test "a link that's alone, or that goes on past its seed, may have any seed" {
     "Try https://example.com/?seed=café&friend=53a66b!",
     "Try https://example.com/?from=chat&seed=café&lang=fr",
   )
-  expect Invitation.read(typed)?.seed.name == "café"
+  expect Invitation.read(typed).invitation()?.seed.name == "café"
 }
 
 test "a link in a message is refused if its seed comes last, and isn't plain" {
@@ -104,23 +105,23 @@ test "a link in a message is refused if its seed comes last, and isn't plain" {
     "Try https://example.com/?seed=fern，https://example.com/?seed=newt&friend=53a66b",
     "*example.com/?seed=fern*",
   )
-  expect has_unclear_link(typed) and Invitation.read(typed) is none
+  expect Invitation.read(typed) == :unclear_link
 }
 
 test "a seed in a message may have every plain character" {
-  expect Invitation.read("Try https://example.com/?seed=azAZ09-._~%21+b.")?.seed.name
+  expect Invitation.read("Try https://example.com/?seed=azAZ09-._~%21+b.").invitation()?.seed.name
     == "azaz09-._~!-b"
 }
 
 test "a link that has no seed gives no game" (path: Text, message: Message) {
   link = "https://example.com/{path.percent_encode()}{each("", "?from=chat", "#?seed=newt")}"
-  expect Invitation.read(link) is none
-  expect Invitation.read("{message.before}{link}{message.after}") is none
+  expect Invitation.read(link) == :link_without_seed
+  expect Invitation.read("{message.before}{link}{message.after}") == :link_without_seed
 }
 
 test "words that have no link are all the seed" (message: Message, word: u16) {
   typed = "{message.before.replace("https://", "")}{word}{message.after}"
-  expect Invitation.read(typed) == Seed.read(typed).map(seed => Invitation { seed })
+  expect Invitation.read(typed).invitation() == Seed.read(typed).map(seed => Invitation { seed })
 }
 
 test "a mark that's cut short or spoiled anywhere leaves the game, and says neither" {
@@ -128,5 +129,5 @@ test "a mark that's cut short or spoiled anywhere leaves the game, and says neit
   (game, mark) = ("https://example.com/?seed=fern&friend=53a66b&", "try={kind.name}")
   at = each(0..mark.size)
   damaged: Text = each("{mark[..at]}", "{mark[..at]}~{mark[at + 1..]}")
-  expect Invitation.read("{game}{damaged}") == Invitation { seed: fern(), moves: "53a66b" }
+  expect Invitation.read("{game}{damaged}") == :found(Invitation { seed: fern(), moves: "53a66b" })
 }

@@ -1,5 +1,5 @@
 import router
-import ./invitation { Invitation, has_link, has_unclear_link }
+import ./invitation { Invitation }
 import ./popup { Popup }
 import ./seed { Seed }
 import ./session
@@ -7,7 +7,7 @@ import ./session
 pub view NewGame(on.close) {
   var typed = ""
 
-  live invitation = Invitation.read(@typed)
+  live reading = Invitation.read(@typed)
 
   fn start(seed: Seed) {
     session.open(seed)
@@ -15,7 +15,7 @@ pub view NewGame(on.close) {
   }
 
   fn start_typed() {
-    chosen = @invitation else return
+    chosen = @reading.invitation() else return
     router.push(chosen.href())
     on.close()
   }
@@ -31,16 +31,16 @@ pub view NewGame(on.close) {
         "Or a seed of your own, or a friend's"
         <input placeholder="mossy-turnip-421" autocapitalize="none" value={edit @typed}/>
       </label>
-      if has_unclear_link(@typed) {
+      if @reading == :unclear_link {
         <p class="alert warning" role="alert">
           "It isn't clear where that link ends. Paste the link alone, with nothing around it."
         </p>
-      } else if @invitation is none and has_link(@typed) {
+      } else if @reading == :link_without_seed {
         <p class="alert warning" role="alert">
           "That link has no seed in it. Try opening it instead."
         </p>
       }
-      <button disabled={@invitation is none}>"Play this seed"</button>
+      <button disabled={@reading is not :found(_)}>"Play this seed"</button>
     </form>
   </Popup>
 }
