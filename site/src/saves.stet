@@ -9,15 +9,19 @@ const spare_key = "wriggle-spare"
 
 live slot = storage.slot(journal_key, Journal {}, from_text: Journal.read)
 
-// A slot whose save has failed stops following other tabs. Until a save succeeds, this follows
-// them in its place. `shown` is `saved` with this tab's unsaved changes.
-data Backlog { saved: Journal, shown: Journal, is_unreadable: Bool }
+// `shown` is `saved` with any changes that this tab couldn't save.
+data State { saved: Journal, shown: Journal, is_unreadable: Bool }
 
-var backlog: Backlog? = none
+// A slot whose save has failed stops following other tabs. Until a save succeeds, this follows
+// them in its place.
+var backlog: State? = none
 live other_tabs = storage.watch(journal_key, on.outside_change: catch_up())
 
-pub live journal = @backlog?.shown else @slot.value
-pub live is_unreadable = @backlog?.is_unreadable else @slot.is_unreadable
+live state = @backlog
+  else State { saved: @slot.value, shown: @slot.value, is_unreadable: @slot.is_unreadable }
+
+pub live journal = @state.shown
+pub live is_unreadable = @state.is_unreadable
 pub live has_unsaved = @backlog is some(it) and it.shown != it.saved
 
 fn catch_up() {
@@ -36,17 +40,11 @@ fn catch_up() {
 // Makes a change to the newest journal, and saves that with any changes that were left unsaved.
 pub fn change<R: Owned>(make_change: fn(edit Journal) -> R) -> R {
   catch_up()
-  (saved, was_unreadable) = (@backlog?.saved else @slot.value, @is_unreadable)
-  var shown = @journal
-  result = make_change(edit shown)
-  if @backlog is none and shown == saved { return result }
-  @slot.set(shown)
-  @backlog = if @slot.has_failed {
-    Backlog { saved, shown, is_unreadable: was_unreadable }
-  } else {
-    none
-  }
-
+  var next = @state
+  result = make_change(edit next.shown)
+  if @backlog is none and next.shown == next.saved { return result }
+  @slot.set(next.shown)
+  @backlog = if @slot.has_failed { next } else { none }
   keep_spare()
   result
 }
