@@ -14,6 +14,7 @@ import ./save_notice { SaveNotice }
 import ./saves
 import ./scoreboard { Scoreboard }
 import ./session
+import ./spare
 import ./tray { Tray }
 
 const config = site.Config { base: "./" }
@@ -23,7 +24,7 @@ claim before session.remove(_) { dialog.confirm returned true }
 claim never uses Journal.remove except [session.remove]
 
 // Every change goes through the function that notices a failed save, and keeps the spare.
-claim never uses Storage.set except [saves.change, saves.keep_spare]
+claim never uses Storage.set except [saves.change, spare.sync]
 
 view Page() {
   // This is kept here, since another tab can take the result off the page.
