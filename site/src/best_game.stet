@@ -20,7 +20,7 @@ pub view BestGame(best: Try, on.close, on.play_on) {
       <b>{best.game.score().total().with_noun("point", "points")}</b> " on {best.game.seed.name}"
     </p>
     <div class="plot"><Board game={best.game} id_prefix="best-square"/></div>
-    <ShareLink played={best}/>
+    <ShareLink shared={best}/>
     <button on.click={@is_going_over = true}>"Go over it"</button>
   </Popup>
   if @is_going_over {

@@ -194,6 +194,6 @@ fn expect_preview(tab: BrowserTab, paper: Paper, line: Line, number: Number, ste
 
   (gain, waste) = (after.score(line) - paper.score(line), after.wasted() - wasted)
   cost = squares_text(waste)
-  expect tab.texts(css(".advice"))
+  expect tab.texts(css(".guidance"))
     == ["{number} here scores {gain.with_noun("point", "points")} and wastes {cost}."]
 }

@@ -17,7 +17,7 @@ Row is fields.Fields
 pub view History(on.close) {
   var shown: Try? = none
 
-  live rows = session.played.map(entry => Row { seed: entry.seed, best: entry.best })
+  live rows = session.listed_entries.map(entry => Row { seed: entry.seed, best: entry.best })
   live columns = [
     data_table.column("seed", "Seed"),
     data_table.column("best", "Best score", numeric: true),

@@ -11,12 +11,12 @@ const closing_marks = ".,;:!?)]>\"'”’»…。！？」）"
 pub data Invitation { seed: Seed, moves: Text? = none, kind: TryKind? = none }
 
 // Only a finished game goes in a link.
-pub fn Invitation.to_race(played: Try) -> Invitation {
-  claim result.kind == if played.game.is_over() { played.kind } else { none }
+pub fn Invitation.to_race(shared: Try) -> Invitation {
+  claim result.kind == if shared.game.is_over() { shared.kind } else { none }
 
-  game = played.game
+  game = shared.game
   if not game.is_over() { return Invitation { seed: game.seed } }
-  Invitation { seed: game.seed, moves: transcript.write(game), kind: played.kind }
+  Invitation { seed: game.seed, moves: transcript.write(game), kind: shared.kind }
 }
 
 pub fn Invitation.href(self) -> Href {

@@ -48,8 +48,9 @@ pub fn range_text(sheet: Sheet, step: Step) -> Text {
   }
 }
 
-pub fn Pencil.advice(self, game: Game) -> Text {
-  if game.allows(:miss) { return miss_advice(game) }
+// The sentence under the dice.
+pub fn Pencil.guidance(self, game: Game) -> Text {
+  if game.allows(:miss) { return miss_guidance(game) }
   sheet = game.sheet
   if @step is some(step) {
     if sheet.numbers[step] is some(written) { return "That square already has {written}." }
@@ -66,7 +67,7 @@ pub fn Pencil.advice(self, game: Game) -> Text {
   }
 }
 
-fn miss_advice(game: Game) -> Text {
+fn miss_guidance(game: Game) -> Text {
   ending = if game.misses() + 1 == miss_limit { "your last miss" } else { "a miss" }
   "Nothing from this roll fits anywhere. That's {ending}."
 }

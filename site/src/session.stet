@@ -22,7 +22,7 @@ var opening_seed = todays_seed()
 live seed = Seed.read(router.query("seed") else "") else @opening_seed
 pub live latest_try = saves.journal.latest_try(@seed)
 pub live game = @latest_try.game
-pub live played = saves.journal.listed()
+pub live listed_entries = saves.journal.listed()
 pub live is_game_unreadable = saves.journal.is_damaged(@seed)
 
 pub var pencil = Pencil {}
@@ -98,7 +98,7 @@ pub fn restart() {
 
 pub fn is_under_way(chosen: Seed) -> Bool { saves.journal.game_for(chosen).is_under_way() }
 
-pub fn listed_entry(name: Str) -> Entry? { @played.first_where(entry => entry.seed == name) }
+pub fn listed_entry(name: Str) -> Entry? { @listed_entries.first_where(entry => entry.seed == name) }
 
 // Returns false if another tab has changed the seed's games since they were seen.
 pub fn remove(seen: Entry) -> Bool { saves.change(it => it.remove(seen)) }

@@ -18,14 +18,14 @@ pub view Share(on.close) {
         "Share it after your game, and they can race your score too."
       }
     </p>
-    <ShareLink played={session.latest_try}/>
+    <ShareLink shared={session.latest_try}/>
   </Popup>
 }
 
-pub view ShareLink(played: Try) {
+pub view ShareLink(shared: Try) {
   var page_address = "{window.origin}{window.location.pathname}"
 
-  live invitation = Invitation.to_race(played)
+  live invitation = Invitation.to_race(shared)
   live link = "{@page_address}{@invitation.href()}"
 
   if @invitation.kind is some(kind) {

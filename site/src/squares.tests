@@ -29,7 +29,7 @@ test "a number that would break the order is refused, with the reason" {
   play_moves(tab, [:write(54, 17)])
   tab.click("64")
   tab.double_click(css("#square-3"))
-  expect tab.texts(css(".advice")) == ["64 can't go there. That square takes 11–53."]
+  expect tab.texts(css(".guidance")) == ["64 can't go there. That square takes 11–53."]
   expect inked(tab) == "54" and tab.is_disabled("Write")
 }
 

@@ -21,8 +21,8 @@
 .offer:disabled { border-style: dotted; background: none; opacity: 0.45; text-decoration: line-through; }
 
 /* There's always room for two lines, so that the button stays under the pointer. */
-.advice { display: grid; place-items: center; min-height: 2lh; text-align: center; text-wrap: balance; }
-.missed .advice { color: var(--berry); font-weight: 700; }
+.guidance { display: grid; place-items: center; min-height: 2lh; text-align: center; text-wrap: balance; }
+.missed .guidance { color: var(--berry); font-weight: 700; }
 
 .go { height: 2.9rem; font-size: 1.05rem; font-weight: 700; }
 .missed .go { background: var(--ink); }
@@ -31,7 +31,7 @@
 @media (max-width: 52rem), (max-height: 28rem) {
   .tray { --die-size: 2.6rem; grid-template-columns: 1fr auto 1fr; align-items: center; gap: 0.4rem; padding: 0.6rem 0.8rem 0.8rem; }
   .tray h2 { font-size: 1rem; text-align: start; }
-  .offers, .advice, .go { grid-column: 1 / -1; }
+  .offers, .guidance, .go { grid-column: 1 / -1; }
   .dice { gap: 0.6rem; }
-  .advice { font-size: 0.875rem; line-height: 1.3; }
+  .guidance { font-size: 0.875rem; line-height: 1.3; }
 }

@@ -16,7 +16,7 @@ pub view Tray() {
       <Die face={@roll.third}/>
     </div>
     <Offers/>
-    <p class="advice" role="status">{session.pencil.advice(session.game)}</p>
+    <p class="guidance" role="status">{session.pencil.guidance(session.game)}</p>
     <button
       class="primary go"
       aria-disabled={session.ready_move is none}
