@@ -35,9 +35,13 @@ view Page() {
     <main>
       <SaveNotice/>
       if session.game.is_over() {
-        <tabs.Panel id="sheets"><Board game={session.shown.game}/></tabs.Panel>
+        <tabs.Panel id="sheets"><Board game={session.shown.game} mode={:finished}/></tabs.Panel>
       } else {
-        <Board game={session.game} pencil={session.pencil} on.pick={session.pick_square(value)}/>
+        <Board
+          game={session.game}
+          mode={:in_play(session.pencil)}
+          on.pick={session.pick_square(value)}
+        />
       }
       <div class="side">
         if session.game.is_over() {

@@ -19,7 +19,7 @@ pub view BestGame(best: Try, on.close, on.play_on) {
     <p class="best-score">
       <b>{best.game.score().total().with_noun("point", "points")}</b> " on {best.game.seed.name}"
     </p>
-    <div class="plot"><Board game={best.game} id_prefix="best-square"/></div>
+    <div class="plot"><Board game={best.game} mode={:finished} id_prefix="best-square"/></div>
     <ShareLink shared={best}/>
     <button on.click={@is_going_over = true}>"Go over it"</button>
   </Popup>

@@ -46,7 +46,9 @@ pub view GoingOver(game: Game, on.close, on.play_on) {
 
   <Popup title="Going over it" class="going-over" on.close={on.close()} on.keydown={press(event)}>
     <div class="spread">
-      <div class="plot"><Board game={@shown.game} marks={@marks} id_prefix="past-square"/></div>
+      <div class="plot">
+        <Board game={@shown.game} mode={:gone_over(@marks)} id_prefix="past-square"/>
+      </div>
       <div class="notes">
         <div
           class="stepper"

@@ -98,7 +98,9 @@ pub fn restart() {
 
 pub fn is_under_way(chosen: Seed) -> Bool { saves.journal.game_for(chosen).is_under_way() }
 
-pub fn listed_entry(name: Str) -> Entry? { @listed_entries.first_where(entry => entry.seed == name) }
+pub fn listed_entry(name: Str) -> Entry? {
+  @listed_entries.first_where(entry => entry.seed == name)
+}
 
 // Returns false if another tab has changed the seed's games since they were seen.
 pub fn remove(seen: Entry) -> Bool { saves.change(it => it.remove(seen)) }

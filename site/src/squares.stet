@@ -9,21 +9,33 @@ import ./sheet { Sheet }
 // What's pointed out on a worm that's being gone over: a move, and the bird's advice on it.
 pub data Marks { played: Move?, advised: Move? }
 
-pub view Squares(game: Game, pencil: Pencil, marks: Marks?, id_prefix: Literal, on.pick: Step) {
-  live preview = pencil.preview(game)
-  live is_in_play = marks is none and not game.is_over()
+// What a board is drawn for. Only one that's in play has squares that can be pressed.
+pub type Mode = in_play(Pencil) | finished | gone_over(Marks)
+
+pub fn Mode.pencil(self) -> Pencil {
+  if self is :in_play(pencil) { pencil } else { Pencil {} }
+}
+
+fn Mode.marks(self) -> Marks? {
+  if self is :gone_over(marks) { marks } else { none }
+}
+
+pub view Squares(game: Game, mode: Mode, id_prefix: Literal, on.pick: Step) {
+  live pencil = mode.pencil()
+  live preview = @pencil.preview(game)
+  live is_in_play = mode is :in_play(_)
 
   for step in all_steps() {
     square = game.line.squares[step]
-    fit = if pencil.number is some(number) { fit_of(game.sheet, number, step) } else { Fit.unfit }
+    fit = if @pencil.number is some(number) { fit_of(game.sheet, number, step) } else { Fit.unfit }
     is_dead = game.sheet.is_dead(step)
-    bonus = pencil.bonus_at(game, step)
-    is_played = number_at(marks?.played, step) is not none
-    advised = number_at(marks?.advised, step)
+    bonus = @pencil.bonus_at(game, step)
+    is_played = number_at(mode.marks()?.played, step) is not none
+    advised = number_at(mode.marks()?.advised, step)
     <button
       id="{id_prefix}-{step}"
       class="plain square {fit.name}"
-      class.picked={pencil.step == step}
+      class.picked={@pencil.step == step}
       class.played={is_played}
       class.advised={advised is not none}
       class.dead={is_dead}
