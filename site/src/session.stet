@@ -52,11 +52,14 @@ task begin_turn {
   @shown_player = :you
 }
 
-// On a phone, a result's buttons are a long way below the worm's head.
+// On a phone, the page may be scrolled a long way below the worm's head when a game begins.
+fn scroll_to_top() { Window.scroll("html", 0, 0) }
+
+// This runs whenever a game takes a result's place, even by another tab's doing.
 task begin_at_the_top {
   run while not @game.is_over()
 
-  Window.scroll("html", 0, 0)
+  scroll_to_top()
 }
 
 pub fn todays_seed() -> Seed {
@@ -109,6 +112,8 @@ pub fn remove(seen: Entry) -> Bool { saves.change(it => it.remove(seen)) }
 pub fn play_on(review: Review, turn: Size) -> Bool {
   if not saves.change(it => it.play_on(review.own, turn)) { return false }
   if review.own.seed != @seed { router.push(review.invitation().href()) }
-  Window.scroll("html", 0, 0)
+
+  // From My games, this may take the place of a blank worm, which `begin_at_the_top` doesn't notice.
+  scroll_to_top()
   true
 }
