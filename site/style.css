@@ -27,6 +27,14 @@ body { background: var(--soil); }
 .digit-5 { --digit: #ffb566; }
 .digit-6 { --digit: #86e6d4; }
 
+/* Each player has one color, in the race and in going over a game. */
+.you { --player: var(--berry); }
+.friend { --player: #4f9139; }
+.bird { --player: #3d7fc1; }
+
+/* A patch of soil, for a board that's drawn on paper. */
+.plot { padding: 0.4rem; border-radius: 1.3rem; background: var(--soil); }
+
 .panel {
   display: grid;
   gap: 0.75rem;

@@ -1,3 +1,5 @@
+.dice { display: flex; gap: var(--die-gap); }
+
 .die { width: var(--die-size); fill: var(--ink); rotate: -6deg; }
 .die:nth-child(2) { rotate: 3deg; --tumble: 0.55s; }
 .die:nth-child(3) { rotate: 8deg; --tumble: 0.7s; }

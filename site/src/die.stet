@@ -1,4 +1,4 @@
-import ./dice { Face }
+import ./dice { Face, Roll }
 
 // A face is a grid of three by three, numbered in reading order.
 table pips(face: Face) -> List<Int> {
@@ -10,7 +10,16 @@ table pips(face: Face) -> List<Int> {
   else => [0, 2, 3, 5, 6, 8]
 }
 
-pub view Die(face: Face) {
+// Whoever draws these sets `--die-size` and `--die-gap`.
+pub view Dice(roll: Roll) {
+  <div class="dice">
+    <Die face={roll.first}/>
+    <Die face={roll.second}/>
+    <Die face={roll.third}/>
+  </div>
+}
+
+view Die(face: Face) {
   <svg class="die digit-{face}" viewBox="0 0 60 64" role="img" aria-label="A die showing {face}">
     <rect class="edge" x="1" y="5" width="58" height="58" rx="14"/>
     <rect class="face" x="1" y="1" width="58" height="58" rx="14"/>

@@ -6,12 +6,11 @@
   grid-template-columns: minmax(0, max(14rem, 100dvh - 12rem)) minmax(23.5rem, 1fr);
   gap: 1.25rem;
 }
-.plot { align-self: start; padding: 0.4rem; border-radius: 1.3rem; background: var(--soil); }
+.plot { align-self: start; }
 .notes { display: flex; flex-direction: column; gap: 0.75rem; min-height: min(32rem, 100dvh - 12rem); }
 
-.stepper { --die-size: 2.6rem; display: grid; grid-template-columns: auto 1fr auto auto; align-items: center; gap: 0.75rem; outline: none; }
+.stepper { --die-size: 2.6rem; --die-gap: 0.4rem; display: grid; grid-template-columns: auto 1fr auto auto; align-items: center; gap: 0.75rem; outline: none; }
 .stepper h3 { margin: 0; font-size: 1.05rem; line-height: 1.1; }
-.dice { display: flex; gap: 0.4rem; }
 
 .rolls { display: grid; grid-template-columns: repeat(14, 1fr); gap: 2px; }
 .rolls button { height: 1.6rem; border-radius: 0.4rem; background: #efe2cb; font-size: 0.8rem; text-align: center; }

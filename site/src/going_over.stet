@@ -4,7 +4,7 @@ import widgets/list_keys
 import ./board { Board }
 import ./commentary { Commentary }
 import ./contest { Player }
-import ./die { Die }
+import ./die { Dice }
 import ./game { Game }
 import ./popup { Popup }
 import ./review { Review, advice_at, standing_of }
@@ -67,11 +67,7 @@ pub view GoingOver(game: Game, on.close, on.play_on) {
             <Icon name={icons.chevron_left}/>
           </button>
           <h3>"Roll {@turn + 1} of {@review.roll_count()}"</h3>
-          <div class="dice">
-            <Die face={@roll.first}/>
-            <Die face={@roll.second}/>
-            <Die face={@roll.third}/>
-          </div>
+          <Dice roll={@roll}/>
           <button
             class="icon"
             aria-label="Next roll"

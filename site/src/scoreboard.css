@@ -17,12 +17,9 @@ dd { display: grid; place-items: center; height: 2.3rem; margin: 0; font-size: 1
 
 ul { display: grid; gap: 0.35rem; margin: 0; padding: 0; }
 .lane { display: grid; grid-template-columns: 5rem 1fr 3.7rem; align-items: center; gap: 0.5rem; margin: 0; }
-.lane.you { --lane: var(--berry); }
-.lane.friend { --lane: #4f9139; }
-.lane.bird { --lane: #3d7fc1; }
 
 .track { position: relative; height: 0.7rem; border-radius: 1rem; background: #efe2cb; forced-color-adjust: none; }
-.bar { position: absolute; height: 100%; border-radius: 1rem; background: var(--lane); transition: width 0.5s; }
+.bar { position: absolute; height: 100%; border-radius: 1rem; background: var(--player); transition: width 0.5s; }
 .bar.final { opacity: 0.2; }
 .points { white-space: nowrap; }
 .lane small { color: var(--faded-ink); }

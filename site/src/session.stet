@@ -113,7 +113,7 @@ pub fn play_on(review: Review, turn: Size) -> Bool {
   if not saves.change(it => it.play_on(review.own, turn)) { return false }
   if review.own.seed != @seed { router.push(review.invitation().href()) }
 
-  // From My games, this may take the place of a blank worm, which `begin_at_the_top` doesn't notice.
+  // From My games, this may replace a blank worm, and `begin_at_the_top` doesn't run for that.
   scroll_to_top()
   true
 }

@@ -1,5 +1,5 @@
-.tray { --die-size: 4.4rem; }
-.dice { display: flex; justify-content: center; gap: 1rem; padding-bottom: 0.3rem; }
+.tray { --die-size: 4.4rem; --die-gap: 1rem; }
+.tray :global(.dice) { justify-content: center; padding-bottom: 0.3rem; }
 .offers { display: flex; justify-content: center; gap: 0.4rem; }
 
 .offer {
@@ -29,9 +29,8 @@
 
 /* On a phone, the board and the whole of the tray have to fit on the screen together. */
 @media (max-width: 52rem), (max-height: 28rem) {
-  .tray { --die-size: 2.6rem; grid-template-columns: 1fr auto 1fr; align-items: center; gap: 0.4rem; padding: 0.6rem 0.8rem 0.8rem; }
+  .tray { --die-size: 2.6rem; --die-gap: 0.6rem; grid-template-columns: 1fr auto 1fr; align-items: center; gap: 0.4rem; padding: 0.6rem 0.8rem 0.8rem; }
   .tray h2 { font-size: 1rem; text-align: start; }
   .offers, .guidance, .go { grid-column: 1 / -1; }
-  .dice { gap: 0.6rem; }
   .guidance { font-size: 0.875rem; line-height: 1.3; }
 }

@@ -1,5 +1,5 @@
 // This turn's dice, the numbers that they offer, and the button that ends the turn.
-import ./die { Die }
+import ./die { Dice }
 import ./game { Move }
 import ./scoring { last_digit }
 import ./session
@@ -10,11 +10,7 @@ pub view Tray() {
 
   <section class="panel tray" class.missed={session.ready_move == Move.miss} aria-label="This turn">
     <h2>"Roll {@turn}"</h2>
-    <div class="dice" key={@turn}>
-      <Die face={@roll.first}/>
-      <Die face={@roll.second}/>
-      <Die face={@roll.third}/>
-    </div>
+    <Dice roll={@roll} key={@turn}/>
     <Offers/>
     <p class="guidance" role="status">{session.pencil.guidance(session.game)}</p>
     <button
