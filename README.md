@@ -1,8 +1,10 @@
 # Numbers Along the Wriggle
 
-A roll-and-write game for one. A worm winds through a grid of 25 squares. Each turn, three dice offer some two-digit numbers, and you write one on the worm so that the numbers keep rising from its tail to its head. Squares that touch across a bend score a bonus when their last digits match.
+This is a roll-and-write game for one. A worm winds through a grid of 25 squares. Each turn, three dice offer some two-digit numbers, and you write one on the worm so that the numbers keep rising from its tail to its head. Squares that touch across a bend score a bonus when their last digits match.
 
-It's a web page written in Stet. Stet's pages are experimental, and this one has only been tried in Chromium.
+A *seed* is a few words that decide the worm's shape and every roll, so a friend can try the same dice. You also race the early bird, a computer player. The game is a web page written in Stet, and it has no server.
+
+## Running it and playing
 
     stet run --watch    # serves the page, and needs Node 22.15 or later
     stet test           # runs the tests, a few of them in Chromium
@@ -10,179 +12,174 @@ It's a web page written in Stet. Stet's pages are experimental, and this one has
     stet prove          # proves the claims
     stet release        # writes the site to site/dist
 
-## Playing
+Pick a number and a square to pencil it in, and the page says what it would score and waste. Press **Write**, or the square again, to make it final. With keys, type the number, steer with the arrows and press Enter. M takes a miss, and Escape rubs the pencil out.
 
-Pick a number and a square to pencil it in, and the page says what it would score and waste. Press **Write**, or the square again, to make it final. With keys, type the number, steer with the arrows and press Enter. M takes one miss, however long it's held.
+The page opens on today's worm. **New game** gives a random one, or plays a seed or a link that you paste. **Share** makes a link for a friend, and **My games** lists the seeds that you've played. When a game is over, **Go over it** steps through it with the bird's advice.
 
-The page opens on today's worm, and **New game** gives a random one, or any seed that you type. You can paste a friend's link there too, alone or in their message. You race the early bird, a computer player that has the same dice. **Share** makes a link to your seed. Once you've finished, the link has your game too, for a friend to race. Games are kept in your browser, under **My games**, where **View** shows a seed's best game and a link to it, and **Remove** clears a seed out.
+### A short game
 
-**Go over it**, on the result or on a best game, steps through that game roll by roll, with the bird's advice. **Play on from here** begins a replay at the roll that's showing.
+Press **New game**, type `fern`, and press **Play this seed**. Squares are counted from the tail. On this worm, square 1 is in the middle and says "low", and square 25 is at the top right and says "high".
+
+| Roll | Dice | What to do | Score |
+|-|-|-|-|
+| 1 | 4, 3, 5 | Write 54 in square 1. | 1 |
+| 2 | 6, 4, 6 | Write 66 in square 25. | 2 |
+| 3 | 1, 6, 4 | Write 64 in square 20, just above the 54. Both end in 4, so their bridge scores 5 more. | 8 |
+| 4 | 5, 6, 6 | Write 56 in square 19, to the left of the 64. | 9 |
+| 5 | 1, 3, 6 | Only 55 and 65 could still fit, so take the miss. | 9 |
+| 6 | 5, 1, 3 | Take the miss. | 9 |
+| 7 | 4, 3, 2 | Take the third miss, which ends the game. | 9 |
+
+The result is 9 points, and it says "You were 28 points behind the early bird." Starting with 54 at the tail left too few numbers for the rest of the worm. Press **Same dice again** to do better.
 
 ## The rules
 
-- Numbers rise strictly along the line, so none is written twice.
-- Any two of the three dice make a number, in either order.
-- If any of them fits anywhere, you have to write one. Otherwise the roll is a miss.
-- The third miss ends the game. It also ends when no square can be filled, since only misses could follow.
-- A square is dead when no roll could fill it. Squares that compete for too few numbers stay unshaded while each could still be filled, and the surplus is called *wasted*.
-- Each number scores 1. A *bridge* joins two squares that are side by side, but don't follow each other on the line. If their last digits match, it scores 2 when they're 3 or 5 steps apart, 3 when they're 7 to 11, and 5 when they're 13 or more.
-- There's no undo, since writing a number reveals the next roll. A finished seed can be played again.
-- Today's seed is the date on your own device. A reload after midnight opens the new day's worm, and the old game is under **My games**.
-- Capitals in a seed don't count, and any run of spaces or hyphens between its words counts as one hyphen. Seeds that only sound or look alike, such as "mossyturnip" and "mossy turnip", have different dice.
-- A friend's game is only in their link, so open that again to go on racing it.
-- In high contrast, the worm, the dice, the misses taken and the race's bars keep their own colors, and the rest takes the theme's.
-- If the saved games can't be read, or just this seed's, the page says so, and play goes on. A save that has no list of entries is one that can't be read. The notice goes at the next save.
+Each rule is marked as *proved* or *tested*, and the [next section](#whats-proved-and-whats-only-tested) says what that covers.
 
-### Pasted links
+### The four that must always hold
 
-- A link that's pasted alone plays as if it were opened.
-- In a message, the first link that has a seed is played, without any closing punctuation. If it ends with its seed, and that still has anything but unaccented English letters, digits and `- . _ ~ % +`, the page can't know where the link ends. It starts nothing, and says to paste the link alone. Only another parameter, such as `&friend=…`, shows that a link goes on past its seed. A `#` doesn't.
-- So a link that **Share** made gives its own dice or is refused, with one limit: text that runs straight on from it, and could be more of the link, is taken as that. This is so when:
-  - the text has only those characters, up to any `#` or `&`, as in `?seed=fern-enjoy` or `?seed=fern...ok`;
-  - it has a parameter of its own, as in `?seed=fern😀&a=b`;
-  - the message begins with the link and has no space, as `https://example.com/?seed=fern😀` does, since that's a link alone.
+1. The line visits every square exactly once, and each of its steps is to a square alongside. *(proved)*
+2. Written numbers never decrease along the line. They rise strictly, so none is written twice. *(proved)*
+3. A roll is a miss only when none of its numbers fits anywhere. If one fits, you have to write one. *(proved)*
+4. A square is dead, which the page shows by shading, exactly when it's empty and no possible roll could fill it. It then stays dead. *(proved)*
+
+### Turns and scoring
+
+- Any two of the three dice make a number, in either order. It may go in any empty square that keeps the order. A move changes no other square, and a refused move changes nothing. *(proved)*
+- The game ends at the third miss, or when no square can be filled. *(proved)*
+- Each number scores 1, and never costs a point. A *bridge* joins two squares that are side by side, but don't follow each other on the line. If their last digits match, it scores 2 when they're 3 or 5 steps apart, 3 when they're 7 to 11, and 5 when they're 13 or more. It's *lost* exactly when it could no longer score. *(proved)*
+- The *wasted* squares are the fewest that must stay empty, even with perfect dice. That counts the surplus where squares compete for too few numbers, though none of those is dead. *(proved)*
+- There's no undo, since a move reveals the next roll, but a finished seed can be played again. A held key makes one move. *(tested)*
+
+### Seeds and rivals
+
+- Every game on a seed begins blank, on that seed's worm, and has the same roll on the same turn. *(proved)*
+- An address with no seed plays the date on your device. After midnight, reloading it opens the new day's worm, and the old game is in **My games**. *(tested)*
+- Capitals in a seed don't count, by Unicode's default rules. Between words, any run of spaces or plain hyphens (`-`) counts as one hyphen. Seeds that only sound or look alike, such as "mossyturnip" and "mossy turnip", have different dice. *(tested)*
+- The bird plays to the end, and doesn't peek at later rolls. A rival's running score counts just the moves made so far. *(proved)*
+
+### Links
+
+- A link has your seed, and once you've finished, your game too. A friend's game is only in their link, so open that again to go on racing it. *(tested)*
+- The moves in a link or a save read back as that very game. A friend's game is accepted only if it's a legal, finished game on that seed. *(proved)*
+- **New game** plays the first pasted link that has a `seed` parameter, or nothing if that's blank. A text with no such link is refused if it has `://`. Otherwise it's the seed itself, even if it's `example.com/wriggle`. *(tested)*
+- A pasted link loses any closing punctuation, unless it's alone and begins with `http` in small letters. So `https://example.com/?seed=etc.` plays `etc.`, as opening it would, but with `HTTPS://` or no scheme it plays `etc`. *(tested)*
+- A link in a message is refused if no other parameter follows its seed, and that has anything but *plain* characters: unaccented English letters, digits and `- . _ ~ % +`. The page says to paste it alone. So a link from **Share** gives its own dice or is refused, unless text [runs on from it](#known-limits). *(tested)*
 
 ### Saving
 
-- A game that the page shows is saved, or the page says that it isn't. When a save fails, as when storage is full, play goes on, and a notice stays above the worm until nothing is left unsaved. A reload before then loses what's unsaved.
-- Such a tab goes on following the others. Once there's room, its next move or removal saves all of its changes beside theirs. If another tab has played or removed the same seed meanwhile, what that tab saved stands.
-- A move or a removal that's five seconds old outlasts a crash. The browser keeps a spare copy of the saves, and what a crash took comes back a moment after the page opens.
+- A game that the page shows is saved in your browser, for every tab, or else a notice stays above the worm until it is. After a failed save, play goes on, the tab still follows the others, and its next move or removal tries again. *(tested)*
+- Merging a tab's unsaved changes undoes nothing that another tab saved. A change is dropped only if another tab has saved that seed meanwhile. *(proved)*
+- A move, or **Same dice again**, changes nothing if the tab's game is out of date. *(proved)*
+- Saving a game, playing on or removing a seed changes no other seed's games. A save replaces an unfinished game only with one that has all of its moves. *(proved)*
+- A saved move or removal that's five seconds old outlasts a crash. It comes back from a spare copy, a moment after the page opens. *(tested)*
+- If the saves can't be read, as when they have no list of entries, the page says so until the next save, and play goes on. If just one seed's game can't, the page says so there, until a move replaces it. *(tested)*
 
-### Best games
+### Best games, first tries and replays
 
-- A seed's best game is the finished one with the highest score. On a tie, the earlier one stays. Playing the seed again, in any tab, never loses it or lowers the best score.
-- **My games** shows its worm and its score, and makes a challenge link for it, even while a later try is half played. Looking and sharing save nothing. The result screen shows and shares the game just finished.
-- In a save from before best games were kept, a finished game that has the seed's best score is its best game. If that game is gone, the score stays, with no worm, until a finished game equals or beats it.
+- A seed's *best game* is a finished one with its best score. Playing never loses it or lowers that score. A finished game that's saved with a higher score takes its place, and on a tie the earlier one stays. *(proved)*
+- **View**, in **My games**, shows its worm, its score and a challenge link, even while a later try is half played. The result shows and shares the game just finished. Looking and sharing save nothing. *(tested)*
+- The first game begun on a seed is marked as a *first try*, and every later one as a *replay*. Reloading, or returning to an unfinished game, doesn't make a new try. Scores and verdicts are the same for both. *(tested)*
+- A game is saved as a first try only if its seed had no saved game, or it goes on from a first try. A finished game is shared with its own mark, and a friend's is a first try only if its mark says so. *(proved)*
+- The result, the best game and the share dialog show the mark. A link carries it, opened or pasted, to the friend's race and verdict. If it's missing or damaged, the game is still raced, with no mark. *(tested)*
+- What would be a first try has no mark if it's begun while the saves can't be read, or if the unreadable text, which the browser keeps, names its seed. A seed that the damage wiped out counts as new. A game that replaces a damaged one is a replay. *(tested)*
 
-### First tries and replays
+### Going over a game, and playing on
 
-- The first game begun on a seed, going by this browser's saves, is a first try. Every later one is a replay, and is never called a first try. Reloading, or coming back to an unfinished game, doesn't make a new try.
-- The result, the best game and the share dialog say which it was. A challenge link carries it, opened or pasted, and the friend's page shows it during the race and with the verdict.
-- Games and links from before tries were marked say neither, and **Same dice again** after such a game begins a replay. A link whose mark is missing or damaged says neither, and its game is still raced.
-- A game that's begun while the saves can't be read says neither, since it may be a replay. The browser keeps the unreadable text, and the next game on any seed that it names says neither too. A seed that the damage wiped out altogether counts as new. A game that takes the place of a damaged one is a replay.
-- Scores and verdicts are the same for both. A link can be forged, mark and all.
-
-### Going over a game
-
-- Only a finished game can be gone over. It opens on roll 1 and on your worm, and runs to the last roll that any player used. The players are you, the bird, and a friend if the page has their game on that seed.
-- The buttons and the left and right arrows step through the rolls, and stop at the ends, where Home and End go. Any roll can be jumped to, and those on which you wasted squares stand out.
-- A roll shows its dice and each player's move, what it scored and wasted, and their score and misses after it. A move wastes the squares that it adds to the worm's wasted ones, as the pencil says in play. Whoever ended earlier is shown as finished, with their final score and worm.
-- The worm that you choose stays chosen as you step. It's drawn as it stood after the roll, with that roll's number marked.
-- Wherever you wrote a number, the bird says what it would have written on your worm as it stood before that roll. It chooses as in its own games, and knows no later roll. Its square is marked on your worm, and on nobody else's.
-- Going over saves nothing, and its keys never reach a game in play. It stays on the same game, whatever another tab does. Escape goes back to where it was opened.
-
-### Playing on
-
-- From any roll that your game used, **Play on from here** begins a new game on that seed, with your moves before that roll, misses too. They're yours whoever's worm is showing.
-- It's always a replay. It's saved at once, and is then an ordinary game.
-- The race picks up at that roll, and a friend on that seed stays in it. From another seed, the page moves to this one, and leaves the other's game alone.
-- It's refused while the seed has an unfinished game with any move in it, from any tab, and the page says to finish that game first. A blank worm doesn't stand in the way.
+- Only a finished game can be gone over, from its result or as a best game. It opens on roll 1 and on your worm, and Escape goes back. It saves nothing, keeps its keys from a game in play, and stays on its game whatever another tab does. *(tested)*
+- The players are you, the bird, and any friend on that seed, and the rolls run to the last that any of them used. At each roll, a player has just their moves so far, and a move's points and waste are what it added. *(proved)*
+- A roll shows its dice, and each player's move, points, waste, score and misses, or that they had finished. The worm that you choose stays chosen, and is drawn as it then stood, with that roll's number marked. Only yours has the advised square marked. *(tested)*
+- The buttons and the left and right arrows step through the rolls, and stop at the ends, where Home and End go. Any roll can be jumped to, and those on which you wasted squares stand out. *(tested)*
+- The bird gives *advice* exactly where you wrote a number. It's a legal move on your worm as it stood before that roll, with that move's points and waste. It knows no later roll, and on the bird's own game it's the bird's own move. *(proved)*
+- **Play on from here** begins a replay with the moves before that roll, misses too. It's accepted exactly when the game used that roll, and the seed has no unfinished game with a move in it. A refusal changes nothing. *(proved)*
+- Those moves are yours, whoever's worm is showing, and are saved at once as an ordinary game. The page moves to that seed, and the race picks up at that roll, with any friend on that seed. If an unfinished game is in the way, the page says to finish it first. *(tested)*
 
 ### Removing a seed
 
-- **Remove**, on any row of **My games**, asks first. It names the seed, its best score if it has one, and its unfinished game if that has any move. Nothing is removed until you confirm, and Cancel or Escape returns to the list.
-- The seed's best game, its best score and any unfinished game then go for good, in every tab. No other seed's games change, and nor does any link.
-- If another tab has changed the seed's games since the question was asked, nothing is removed, and the page asks again about what's there now.
-- **My games** stays open, with the other rows in their order. If a page of the list empties, you see the page before it. The focus moves to the next row's **Remove**, or the last's.
-- A page that's on that seed stays there, with a blank worm and roll 1 waiting. A friend stays in the race.
-- Opening a removed seed doesn't list it, and writing a number on it does. That game is a replay, since you've seen its dice, and the best score counts only the games finished since. For that, the browser keeps a removed seed's name, though none of its moves or scores.
-- In another tab, the seed's best game closes if it's open. A game that's being gone over stays until you leave it, and playing on from it lists the seed again, with no best score.
+- Nothing is removed until you've said yes. The seed then has a blank worm, and no best game or best score. Its row goes, the others keep their order, and its next game is a replay. *(proved)*
+- **Remove**, on any row of **My games**, names the seed, any best score, and any unfinished game that has a move. Cancel or Escape returns to the list. If another tab has changed the seed's games meanwhile, the page removes nothing, and asks again. *(tested)*
+- The games go for good, in every tab, and no link changes. The saves keep only the seed's name. Opening it doesn't list it again, but writing a number or playing on does, and only later games count for its best score. *(tested)*
+- **My games** stays open, and goes back a page if this one empties. The focus moves to the next row's **Remove**, or the last's. A page that's on that seed stays there, at roll 1, with any friend still in the race. *(tested)*
+- In another tab, the seed's open best game closes if it isn't being gone over. If it is, it closes when you leave that, unless the seed has a new best game by then. *(tested)*
 
-## What's proved
+### The screen
 
-### Playing a game
+- A turn, a roll that's gone over and the list of games each fit on a phone. A game that follows a result begins with its whole turn in view, and a scroll bar cuts off no dialog. *(tested)*
+- In high contrast, the worm, the dice, the misses taken and the race's bars keep their own colors, and the rest takes the theme's. *(tested)*
 
-- The line visits every square exactly once, and each of its steps is to a square alongside.
-- Written numbers rise along the line. A number fits wherever the square is empty and the order would be kept.
-- A roll offers exactly the numbers that two of its dice spell.
-- While the game is on, a write is accepted exactly when the number is on offer and fits, and a miss exactly when nothing on offer fits anywhere. A refused move changes nothing, and no move changes any square but its own.
-- The game is over exactly when there have been three misses, or no square can be filled.
-- A square is dead exactly when it's empty and no possible roll could fill it, and it then stays dead.
-- The bridges are exactly the pairs of squares that share an edge and don't follow each other on the line.
-- The count of wasted squares is exact: it's the fewest that could be left empty.
-- A bridge counts as lost exactly when it could earn nothing, whatever else was written.
-- A game's score is 1 for each number, plus 2, 3 or 5 for each bridge whose last digits match, counted once. Writing a number always raises it.
+### Older saves and releases
 
-### Rivals and links
+- Old saves and links still open, and a seed keeps its worm and its dice from one release to the next. *(tested)*
+- Games and links from before tries were marked have no mark, and **Same dice again** after such a game begins a replay. *(tested)*
+- In a save from before best games, a finished game that has the seed's best score is its best game. If that game is gone, the score stays, with no worm, until a finished game equals or beats it. *(tested)*
+- A seed under an old spelling, such as `Fern`, has a row of its own, and its game doesn't affect `fern`. *(tested)*
 
-- Two games with one seed have the same roll on the same turn, however they've been played.
-- Every game, even one from a link, is played on its seed's worm, and starts blank. It holds just what its moves wrote. Each move kept the rules with its own turn's dice, and none came after the end.
-- A game's moves, written out for a link or a save, read back as that very game.
-- A friend's game is accepted only if it's a finished game on that seed.
-- A finished game is shared with its own mark: first try, replay or neither. A friend's game is a first try only if its mark says so.
-- A rival's running score is the score of just the moves made so far. It starts at 0, and ends at their final score.
-- The early bird doesn't peek: later rolls make no difference to its moves. It never gives up before its game is over.
+## What's proved and what's only tested
 
-### Saved games
+A rule that's marked *proved* is stated by claims in the code, which `stet prove` shows to hold for every input. A rule that's marked *tested* has only been tried on examples, some of them drawn at random.
 
-- A move, or **Same dice again**, changes nothing if it's made in a tab whose game is out of date.
-- Neither of them lowers any seed's best score or loses its best game. The best game gives way only to one that scores more.
-- A best game is a finished one on its own seed, and has that seed's best score.
-- Saving a game leaves the other seeds alone, and replaces an unfinished game only with one that has all of its moves. A finished game that's saved with a new best score becomes the best game.
-- A game is saved as a first try only if its seed had no saved game, or if it goes on from a saved first try. Once a seed's game is a replay, or says neither, no later one is a first try.
-- When a tab's unsaved changes are merged with what's saved, nothing that another tab saved is undone, and a change is dropped only if another tab has saved that seed. That the merge is given the right journals is only tested.
+The proofs are about the functions that decide each rule, and they stop there. So even for a proved rule, these things are only tested:
 
-### Going over and playing on
+- The page gives the rule the right values, and draws its answer. That includes shading the dead squares, the miss risk, the verdict, giving the merge the right three journals, and removing the very seed that you said yes to.
+- Each change is saved, and the browser keeps it. The claims are about the saves as one tab has them.
+- The lookups that the claims about saves share with the code are right. They find a seed's entry, its kind of try and its best game.
+- The bird and the page never crash or hang. Most claims are about calls that return.
 
-- At each roll, a player's game has just their moves up to and including that roll. The points and waste are what that roll's move added. Whoever ended earlier has their whole game.
-- The rolls run to the last that any player used. A friend is a player exactly when their game is on that seed.
-- There's advice exactly where you wrote a number. It's a legal move on your worm as it stood before the roll, and its points and waste are those of making that move.
-- The advice depends on no later roll. On the bird's own game, it's always the move that the bird made.
-- Playing on is accepted exactly when the game used that roll, and the seed has no unfinished game with a move in it. It begins an unfinished replay, with exactly the moves before that roll. A refusal changes nothing.
-- Playing on lowers no best score, loses no best game and no move of an unfinished game, and leaves the other seeds alone.
+Nothing is proved about which worm and dice a seed gets, or that the dice are fair. Tests show that worms are twisty, that the dice fall in every way, and that the bird plays well.
 
-### Removing
+Beside the examples, the page is compared with a slow model of the rules, through six whole games, six that are gone over, and single turns of many more. Two tabs are compared with another model while storage fills and frees. Page tests take away any number of saves after each kind of change, and test/crash.mjs kills a real Chromium.
 
-- Nothing is removed until you've said yes. That the yes was about this seed, as its games now stand, is only tested.
-- A removed seed has a blank worm, and no best game or best score, and its next game is a replay. It leaves the list, where the others keep their order.
-- Removing a seed changes no other seed's games.
+## Known limits
 
-## Where the proofs stop
+- Stet's pages are experimental, and this one has only been tried in Chromium, with phones and high contrast emulated.
+- Wasted squares and lost bridges suppose that any roll could come, whatever the seed's real dice and the misses that are left.
+- Typeset, no-break and wide hyphens, and Turkish capitals as in `İzmir` and `IŞIK`, give other dice than the plain spelling, with no warning.
+- An invisible character, such as a zero-width space, makes another seed that looks the same, even after a link that's pasted alone.
+- An `https://` link that's pasted with only a "." or "!" after it plays another seed, such as `fern.`, with no warning.
+- Text that runs straight on from a pasted link, and could be more of it, is taken as that. This is so if it has only plain characters up to any `#` or `&` (`?seed=fern-enjoy`), if it has a parameter of its own (`?seed=fern😀&a=b`), or if the message begins with the link and has no space (`https://example.com/?seed=fern😀`).
+- A `#` doesn't show where a seed ends, so `?seed=café#top` in a message is refused.
+- A challenge link gives away the dice to come, and it can be forged, mark and all.
+- Choosing your current seed in **My games** drops the friend from the race.
+- Another browser, or one whose storage was cleared or full, may call a replay a first try.
+- Two tabs that save within a few milliseconds can lose one save, since a browser has no lock.
+- What the page has warned is unsaved goes if the tab is reloaded or closed, or if another tab saves that seed.
+- A browser that refuses the spare copy, which is in IndexedDB, can lose a minute of saves if it's killed, and the page doesn't warn of that.
+- One damaged character can make every saved game unreadable. The next move starts afresh, and the page can't get a game back from the text that's kept.
+- Some damage gets no notice, as when a misspelled `"best"` drops a best score.
+- A tab that still runs an earlier release lacks what came later. One from before best games drops the marks and the earlier best games when it saves. One from before **Remove** lists a removed seed as unfinished, though its games stay gone. One from before the spare can lose a minute of saves in a crash.
+- A best game that you're going over can still be shown and shared afterward, if another tab has removed its seed and finished a new game there.
+- If you're partway through one seed and play on in another, the page doesn't scroll back to the top.
+- At 320 by 568, with a wide font, the result can run off the screen.
+- A narrow window that's wider than it's tall, such as 480 by 320, scrolls sideways.
+- A screen reader is told nothing about the bridges or the dashed squares, and isn't told a new roll's dice or offers.
+- Keys can be ignored without a word: two digits typed 1.6 seconds apart pick nothing, and M takes no miss on a Russian or Greek layout.
 
-- They cover the rules, and not the page. That the page gives the rules the right game, and draws their answer, is only tested.
-- They don't show that a move gets saved. That each move and each **Same dice again** is saved, and that the browser keeps it, is only tested.
-- They're about the saves as one tab has them, so a game can still be lost in these ways:
-  - A browser has no lock, so two tabs that save within a few milliseconds can lose one save.
-  - What the page has warned is unsaved goes if the tab is reloaded or closed, or if another tab saves that seed.
-  - A browser that refuses the spare copy, which is in IndexedDB, can lose a minute of saves if it's killed, and the page doesn't warn of that. So can a tab that still runs a release from before the spare.
-  - If the saves can't be read, the next move starts them afresh, and earlier games and best scores are no longer listed. If just one seed's game can't be read, the next move on that seed replaces it.
-  - A tab that still runs a release from before best games were kept drops the marks and the earlier best games when it saves.
-- A tab that still runs a release from before **Remove** lists a removed seed as unfinished, though its games stay gone.
-- A first try is one by this browser's saves. Another browser, or one whose storage is cleared or full, doesn't know of a game that it hasn't saved.
-- A game from a link is a legal one, but nothing shows who played it, or that its mark is true.
-- Wasted squares and lost bridges suppose that any roll could come. They take no account of a seed's real dice, or of the misses that are left.
-- Nothing is proved about which line and dice a seed gets, or that the dice are fair.
-- That the bird and the page never crash or hang is only tested.
+## A map of the code
 
-## What's only tested
+The program is in site/src, where each module's tests and styles are beside it, under the same name. The styles that views share are in site/style.css.
 
-- All that the page draws and does. It's compared with a slow model of the rules, in paper.tests, through six whole games and at single turns of many more, all drawn at random. That covers which squares are shaded as dead, when a miss is offered, which bridges are faded, the scores, the miss risk and the pencil's preview.
-- What going over draws. Every player's move and one player's worm are compared with that model at each roll of six drawn games. Which rolls stand out, and where the marks go, are tested on the seed `fern`.
-- That going over saves nothing, stays on its game and keeps its keys to itself, and that playing on is given your game and not a rival's, and moves the page to its seed.
-- What the question before a removal says, and that it's asked again, and can be canceled again, if another tab has played the seed. That a number lists a removed seed again, and what the list's pages, the focus and other tabs do.
-- Reading seeds, pasted links and typed numbers. That a shared link gives its own dice or is refused is tried on drawn seeds and messages.
-- That a link has your seed, moves and mark, and that whoever opens it races that game. That looking at a best game saves nothing.
-- That the first game on a seed is called a first try, that an old save's best game is found, that an old best score gets the game that equals it, and what happens when a save can't be read.
-- That a tab whose save has failed says so, follows other tabs, and saves once there's room. Two tabs are compared with a model through drawn moves, removals and reloads, while storage fills and frees.
-- That games outlast a crash. Page tests take away any number of saves after each kind of change, and test/crash.mjs kills a real Chromium.
-- The verdict on who won, and that two tabs keep up with each other.
-- That a held key makes one move, and that a turn, a roll that's gone over and the list of games fit on a phone, where a game that follows a result begins with its whole turn in view.
-- That high contrast marks the right misses and dead squares, and hides no button. test/forced_colors.mjs looks at the pixels, in Chromium's emulation of it.
-- That a scroll bar cuts off no dialog, in test/scroll_bars.mjs.
-- That lines are twisty, that the dice fall in every way, that a seed keeps both from one release to the next, and that the bird plays well.
-
-## The code
-
-It's all in site/src, with each file's tests and styles beside it. The two long proofs, of the wasted squares and that a game reads back, are in site/src/proofs. The scripts in test/ drive Chromium themselves, for what a page test can't do.
-
-| Part | Files |
+| Job | Files |
 |-|-|
-| The rules | dice, line, sheet, scoring, seed, game |
-| Advice and rivals | outlook, effect, pencil, bird, contest, review |
-| Links and saving | transcript, tries, invitation, journal |
-| The page's state | session, saves, keyboard |
-| The views | app, and the rest |
+| The rules of play | dice, line, sheet, scoring, seed, game |
+| What a move is worth | outlook, effect, pencil |
+| Rivals, and going over a game | bird, contest, review |
+| Links | transcript spells a game's moves, tries has the marks, and invitation writes and reads a link. |
+| The saved games | journal has the stored shape. Its parts in journal/ find a seed's games (games), change them (changes), read damaged text (damage) and merge two journals (merge). |
+| Keeping them in the browser | Every change goes through saves. That calls main_save, which holds what couldn't be saved, and then spare, which outlasts a crash. |
+| The page's state | session, keyboard |
+| The page | app, masthead, save_notice, tray, die, scoreboard, ending |
+| The board | board, squares, worm, geometry |
+| The dialogs | popup, new_game, share, history, best_game, going_over, commentary, help |
+| The two long proofs | proofs/outlook is about wasted squares, and proofs/transcript shows that a game reads back. |
+| What the tests share | page_steps has the steps in a browser, and samples has games on `fern`. paper is the slow model, which has to stay apart from the code that it checks. |
+| Tests that span modules | drawn_games, playing_on, removing, full_storage, crash, unreadable_saves, old_saves |
 
-The page uses Stet's look, icons, dialog, toasts, tabs, shortcuts and data table, and list_keys to step through rolls. The board doesn't use list_keys, which moves along one axis where the board has two. Going over chooses a worm by plain buttons, since tabs would take the arrow keys, and gives the moves as sentences and not as a table, so that a screen reader can say them at each step. The page leaves out tooltips, since the advice under the dice works by touch too. Help describes the keys in a sentence, because the shortcuts' own sheet would list every pair of digits.
+At the project's top, the scripts in test/ drive Chromium themselves, for what a page test can't do. Stet writes saved/, which records the stored types, and proofs/, which keeps slow proofs.
 
-The spare copy is kept by hand, and not by Stet's `:unsent` area. That has other keys, so the saves would have had to move, which can fail when storage is full, and would have hidden them from a tab that's still on an earlier release.
+The page uses Stet's look, icons, dialog, toasts, tabs, shortcuts and data table, and list_keys to step through rolls. It leaves these parts:
+
+- The board doesn't use list_keys, which moves along one axis where the board has two.
+- Going over chooses a worm by plain buttons, since tabs would take the arrow keys. It gives the moves as sentences and not as a table, so that a screen reader can say them at each step.
+- There are no tooltips, since the sentence under the dice works by touch too.
+- Help describes the keys in a sentence, because the shortcuts' own sheet would list every pair of digits.
+- The spare is kept by hand, and not by Stet's `:unsent` area. That has other keys, so the saves would have had to move, which can fail when storage is full, and would have hidden them from a tab on an earlier release.

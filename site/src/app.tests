@@ -1,7 +1,9 @@
 import test_tabs { BrowserTab, css, open_tab }
+import ./game { Move }
 import ./paper { drawn_moves, drawn_seed }
 import ./page_steps {
-  Screen, click_square, is_in_view, open_saved, phone, play_moves, remove_seed, resize_to, save_of,
+  Screen, click_square, dice_shown, is_in_view, open_saved, phone, play_moves, play_seed,
+  remove_seed, resize_to, save_of,
 }
 
 with test_tabs
@@ -27,6 +29,29 @@ test "the first screen has the rules in brief, and a button gives the rest" {
   expect tab.is_visible("Remove")
   tab.click("Close")
   expect not tab.is_visible("Bridge the bends.")
+}
+
+test "the short game in README.md goes as it's shown" {
+  tab = open_tab("/")
+  play_seed(tab, "fern")
+  expect tab.texts(css("#square-0, #square-24")) == ["low", "high"]
+  turns = [
+    ([4, 3, 5], Move.write(54, 0), 1),
+    ([6, 4, 6], Move.write(66, 24), 2),
+    ([1, 6, 4], Move.write(64, 19), 8),
+    ([5, 6, 6], Move.write(56, 18), 9),
+    ([1, 3, 6], Move.miss, 9),
+    ([5, 1, 3], Move.miss, 9),
+    ([4, 3, 2], Move.miss, 9),
+  ]
+  for (dice, move, score) in turns {
+    expect dice_shown(tab, ".tray") == dice
+    play_moves(tab, [move])
+    expect tab.texts(css(".you .points")) == ["{score}"]
+  }
+
+  expect tab.texts(css(".total, .verdict"))
+    == ["9 points", "You were 28 points behind the early bird."]
 }
 
 test "on a phone, the board and the whole turn fit without scrolling" {

@@ -63,4 +63,6 @@ test "with no seed, it's the player's own date that's played, and midnight doesn
   expect tab.texts(css(".seed b")) == [today]
   wait(24h)
   expect tab.texts(css(".seed b")) == [today]
+  tab.reload()
+  expect tab.texts(css(".seed b")) == ["{time.date(Clock.now() + offset)}"]
 }
